@@ -1,0 +1,59 @@
+// Keys and their signatures.
+import ./interval { Interval }
+import ./pitch { Pitch }
+
+// A minor key's keynote is three fifths on from that of the major key with the same signature.
+pub table Mode | keynote_fifths: Int {
+  major        | 0
+  minor        | 3
+}
+
+// `fifths` counts the signature's sharps, or its flats if it's negative. Transposing can take it
+// past seven, to a key such as G♯ major, whose signature has a double sharp.
+pub data Key { fifths: Int, mode: Mode }
+
+// What the signature does to a note on this line or space.
+pub fn Key.accidental_at(self, step: Int) -> Int {
+  (@fifths + 5 - pitch.letter_at(step).fifths).floor_div(7)
+}
+
+pub fn Key.keynote(self, octave: Int) -> Pitch {
+  // A fifth is four letters.
+  step = 7 * octave + (4 * (@fifths + @mode.keynote_fifths)).floor_mod(7)
+  Pitch { step, accidental: @accidental_at(step) }
+}
+
+pub fn Key.transposed(self, by: Interval) -> Key { Key { ..self, fifths: @fifths + by.fifths() } }
+
+// A signature moves with its notes. So a note needs an accidental in the new key exactly when it
+// needed one in the old key, and it's raised or lowered by as much.
+pub proof fn accidentals_follow(key: Key, note: Pitch, by: Interval) {
+  spec moved = note.transposed(by)
+  claim moved.accidental - key.transposed(by).accidental_at(moved.step)
+    == note.accidental - key.accidental_at(note.step)
+}
+
+// The interval that respells this key as one with fewer sharps or flats, if there is one. Six
+// sharps are no harder than six flats, so they stay.
+pub fn Key.simplification(self) -> Interval? {
+  claim (result is none) == (-6 <= @fifths <= 6)
+  claim if result is some(by) { by.semitones == 0 and -6 <= @fifths + by.fifths() <= 6 }
+
+  if -6 <= @fifths <= 6 { return none }
+
+  // Calling every note by the next letter up takes twelve sharps off the signature.
+  some(Interval { steps: (@fifths + 6).floor_div(12), semitones: 0 })
+}
+
+// Such as "B♭ major".
+pub fn Key.name(self) -> Text { "{@keynote(4).name()} {@mode.name}" }
+
+// Such as "2 flats".
+pub fn Key.signature_name(self) -> Text {
+  if @fifths == 0 { return "no sharps or flats" }
+  if @fifths > 0 {
+    @fifths.with_noun("sharp", "sharps")
+  } else {
+    (-@fifths).with_noun("flat", "flats")
+  }
+}
