@@ -1,0 +1,23 @@
+// A line of music, as it's written on one staff.
+import ./interval { Interval }
+import ./key { Key }
+import ./pitch { Pitch }
+
+// A quarter note lasts one beat.
+pub type Beats = Int where 1 <= it <= 4
+
+pub data Note { pitch: Pitch, beats: Beats, bar: Int }
+
+pub data Melody { key: Key, beats_per_bar: Beats, notes: List<Note> }
+
+pub fn Melody.transposed(self, by: Interval) -> Melody {
+  notes = @notes.map(note => Note { ..note, pitch: note.pitch.transposed(by) })
+  Melody { key: @key.transposed(by), beats_per_bar: @beats_per_bar, notes }
+}
+
+// Such as "F♯4 G4".
+pub fn Melody.note_names(self) -> Text { @notes.map(note => note.pitch.full_name()).join(" ") }
+
+pub proof fn there_and_back(melody: Melody, by: Interval) {
+  claim melody.transposed(by).transposed(by.reversed()) == melody
+}

@@ -1,0 +1,81 @@
+// The page that one player reads, made from a melody at the pitch that's to be heard.
+import ./instrument { Instrument }
+import ./interval { Interval }
+import ./key { Key }
+import ./melody { Melody }
+
+// What to do when transposing leads to a key of seven or more sharps or flats.
+pub type Spelling = simpler | strict
+
+// Two keys that sound alike: the one that the interval leads to, and one that's easier to read.
+pub data Equivalents { strict: Key, simpler: Key }
+
+// `interval` is the one that every note really moved by, including any respelling.
+pub data Part { page: Melody, interval: Interval, equivalents: Equivalents? }
+
+// Transposes a melody, and says so if the key that it lands in has a simpler name.
+pub fn transpose(concert: Melody, by: Interval, spelling: Spelling) -> Part {
+  spec strict_key = concert.key.transposed(by)
+
+  // Every note moves by one interval, which is the one asked for unless the key was respelled.
+  claim result.page == concert.transposed(result.interval)
+  claim result.interval.semitones == by.semitones
+  claim if result.equivalents is none or spelling == :strict { result.interval == by }
+
+  // No key is respelled without an announcement, and no simpler key goes unannounced.
+  claim (result.equivalents is not none) == (strict_key.fifths.abs() > 6)
+  claim if result.equivalents is some(keys) {
+    keys.strict == strict_key
+      and keys.simpler.fifths.abs() <= 6
+      and (keys.strict.fifths - keys.simpler.fifths) % 12 == 0
+      and result.page.key == if spelling == :strict { keys.strict } else { keys.simpler }
+  }
+
+  strict = concert.key.transposed(by)
+  respelling = strict.simplification()
+    else return Part { page: concert.transposed(by), interval: by, equivalents: none }
+
+  equivalents = Equivalents { strict, simpler: strict.transposed(respelling) }
+  used = if spelling == :simpler { by.plus(respelling) } else { by }
+  Part { page: concert.transposed(used), interval: used, equivalents }
+}
+
+pub fn written_for(player: Instrument, concert: Melody, spelling: Spelling) -> Part {
+  transpose(concert, player.transposition(), spelling)
+}
+
+pub fn Part.transposed_back(self) -> Melody { @page.transposed(@interval.reversed()) }
+
+// Each player sounds the melody itself, in the same octave and rhythm, however the part is spelled.
+pub proof fn sounds_the_melody(player: Instrument, concert: Melody, spelling: Spelling) {
+  spec heard = player.plays(written_for(player, concert, spelling).page)
+  claim heard.notes.size == concert.notes.size
+  claim every i, note in concert.notes {
+    heard.notes[i].pitch.height() == note.pitch.height() and heard.notes[i].beats == note.beats
+  }
+}
+
+// The key and every note come back as they were spelled, even from a part that was respelled.
+pub proof fn there_and_back(player: Instrument, concert: Melody, spelling: Spelling) {
+  claim written_for(player, concert, spelling).transposed_back() == concert
+}
+
+// Whoever is handed another instrument's part gets every note wrong, each by the same distance.
+pub proof fn wrong_parts_clash(
+  player: Instrument,
+  owner: Instrument,
+  concert: Melody,
+  spelling: Spelling,
+) {
+  spec heard = player.plays(written_for(owner, concert, spelling).page)
+  claim every i, note in concert.notes {
+    heard.notes[i].pitch.height() - note.pitch.height() == error(player, owner)
+  }
+
+  claim (error(player, owner) == 0) == (player == owner)
+}
+
+// How many semitones too high a player sounds from the part that was written for `owner`.
+pub fn error(player: Instrument, owner: Instrument) -> interval.Semitones {
+  owner.written_up - player.written_up
+}
