@@ -23,6 +23,12 @@ pub fn Key.keynote(self, octave: Int) -> Pitch {
   Pitch { step, accidental: @accidental_at(step) }
 }
 
+// A keynote is as far round the circle of fifths from C as its signature says.
+pub proof fn keynote_place(key: Key, octave: Int) {
+  spec keynote = key.keynote(octave)
+  claim 7 * (keynote.height() - 12) - 12 * keynote.step == key.fifths + key.mode.keynote_fifths
+}
+
 pub fn Key.transposed(self, by: Interval) -> Key { Key { ..self, fifths: @fifths + by.fifths() } }
 
 // A signature moves with its notes. So a note needs an accidental in the new key exactly when it

@@ -1,0 +1,77 @@
+// The tune that the reader reshapes. Its notes are kept as degrees of its scale, so no series of
+// key changes can wear away their spelling.
+import ./interval { Interval }
+import ./key { Key, Mode }
+import ./melody { Beats, Melody, Note }
+import ./pitch { Pitch }
+
+pub const lowest_degree = -7
+pub const highest_degree = 14
+
+// Lines and spaces above the keynote.
+pub type Degree = Int where lowest_degree <= it <= highest_degree
+
+// Semitones above the note that the key signature gives.
+pub type Inflection = Int where -1 <= it <= 1
+
+// Sharps, or flats if it's negative.
+pub type Signature = Int where -7 <= it <= 7
+
+// The keynote's octave.
+pub type Octave = Int where 3 <= it <= 5
+
+pub data ScaleNote { degree: Degree, inflection: Inflection = 0, beats: Beats = 1, bar: Int }
+
+pub data Tune {
+  signature: Signature,
+  mode: Mode,
+  octave: Octave,
+  beats_per_bar: Beats,
+  notes: List<ScaleNote>,
+}
+
+pub fn Tune.key(self) -> Key { Key { fifths: @signature, mode: @mode } }
+
+pub fn Tune.keynote(self) -> Pitch { @key().keynote(@octave) }
+
+pub fn Tune.pitch_of(self, note: ScaleNote) -> Pitch {
+  step = @keynote().step + note.degree
+  Pitch { step, accidental: @key().accidental_at(step) + note.inflection }
+}
+
+// The tune at the pitch that's heard.
+pub fn Tune.melody(self) -> Melody {
+  notes = @notes.map(note => Note { pitch: @pitch_of(note), beats: note.beats, bar: note.bar })
+  Melody { key: @key(), beats_per_bar: @beats_per_bar, notes }
+}
+
+// A new key or octave moves every note by one interval, the one between the two keynotes.
+pub proof fn key_changes_transpose(
+  tune: Tune,
+  signature: Signature,
+  octave: Octave,
+  note: ScaleNote,
+) {
+  spec moved = Tune { ..tune, signature, octave }
+  spec by = Interval {
+    steps: moved.keynote().step - tune.keynote().step,
+    semitones: moved.keynote().height() - tune.keynote().height(),
+  }
+
+  claim moved.pitch_of(note) == tune.pitch_of(note).transposed(by)
+
+  // The keynotes are as many fifths apart as the signatures are.
+  key.keynote_place(tune.key(), tune.octave)
+  key.keynote_place(moved.key(), octave)
+  prove tune.key().transposed(by) == moved.key()
+  key.accidentals_follow(tune.key(), tune.pitch_of(note), by)
+}
+
+// Moves a note along the scale, as far as there's room. A note that moves drops its accidental.
+pub fn Tune.move_note(edit self, position: Size, steps: Int) {
+  edit note = @notes[position]
+  degree = (note.degree + steps).clamp(lowest_degree, highest_degree)
+  if degree == note.degree { return }
+  note.degree = degree
+  note.inflection = 0
+}

@@ -1,0 +1,23 @@
+import ./songbook { Song }
+
+const elise = Song.fur_elise.tune()
+
+test "a new key respells the accidentals" {
+  expect Tune { ..elise, signature: -4 }.melody().note_names() == "C5 B4 C5 B4 C5 G4 B♭4 A♭4 F4"
+  expect Tune { ..elise, signature: 4, octave: 3 }.melody().note_names()
+    == "G♯3 F♯♯3 G♯3 F♯♯3 G♯3 D♯3 F♯3 E3 C♯3"
+}
+
+test "a note that moves drops its accidental, and one that doesn't keeps it" {
+  var tune = elise
+  tune.move_note(1, 2)
+  tune.move_note(3, 0)
+  expect tune.melody().note_names() == "E5 F5 E5 D♯5 E5 B4 D5 C5 A4"
+}
+
+test "a note stops an octave below the keynote, and two octaves above it" {
+  var tune = elise
+  tune.move_note(0, 100)
+  tune.move_note(1, -100)
+  expect tune.melody().note_names() == "A6 A3 E5 D♯5 E5 B4 D5 C5 A4"
+}
