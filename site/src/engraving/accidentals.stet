@@ -1,0 +1,77 @@
+// Which sharps, flats and naturals get printed. A part is only right if a player who follows the
+// usual rules of reading takes each note for the one that was meant.
+import ../music/key { Key }
+import ../music/melody { Melody }
+
+// One sign of a key signature.
+pub data Sign { step: Int, accidental: Int }
+
+// Where a treble staff has them: F5 C5 G5 D5 A4 E5 B4, and B4 E5 A4 D5 G4 C5 F4.
+const sharp_steps = [38, 35, 39, 36, 33, 37, 34]
+const flat_steps = [34, 37, 33, 36, 32, 35, 31]
+
+pub fn signature(key: Key) -> List<Sign> {
+  steps = if key.fifths < 0 { flat_steps } else { sharp_steps }
+  steps
+    .map(step => Sign { step, accidental: key.accidental_at(step) })
+    .filter(sign => sign.accidental != 0)
+}
+
+// The accidental to print before a note, if it needs one. Zero is a natural.
+pub fn printed(melody: Melody, position: Size) -> Int? {
+  note = melody.notes[position]
+  is_needed = note.pitch.accidental != in_force(melody, note.pitch.step, note.bar, position)
+  if is_needed or needs_reminder(melody, position) { note.pitch.accidental } else { none }
+}
+
+// What a bare note on this line would be, after the first `count` notes.
+fn in_force(melody: Melody, step: Int, bar: Int, count: Size) -> Int {
+  latest = melody.notes[..count].last_where(it => it.pitch.step == step and it.bar == bar)
+  latest?.pitch.accidental else melody.key.accidental_at(step)
+}
+
+// A bar line cancels an accidental, but engravers say so in the next bar as a courtesy.
+fn needs_reminder(melody: Melody, position: Size) -> Bool {
+  note = melody.notes[position]
+  last =
+    melody.notes[..position].last_where(it => it.pitch.step == note.pitch.step) else return false
+  last.bar == note.bar - 1 and last.pitch.accidental != note.pitch.accidental
+}
+
+// A player sees only what's printed. She goes by the latest accidental on that line in that bar,
+// among the first `count` notes, and by the key signature if there's none.
+spec fn as_read(melody: Melody, step: Int, bar: Int, count: Size) -> Int {
+  require count <= melody.notes.size
+
+  if count == 0 { return melody.key.accidental_at(step) }
+  note = melody.notes[count - 1]
+  if note.pitch.step == step and note.bar == bar and printed(melody, count - 1) is some(sign) {
+    return sign
+  }
+
+  as_read(melody, step, bar, count - 1)
+}
+
+// This only rules out numbers so large that they overflow.
+spec fn can_be_printed(melody: Melody) -> Bool {
+  every position, note in melody.notes {
+    printed(melody, position) returns _ and melody.key.accidental_at(note.pitch.step) returns _
+  }
+}
+
+proof fn reader_keeps_up(melody: Melody, step: Int, bar: Int, count: Size) {
+  require count <= melody.notes.size
+  require can_be_printed(melody) and melody.key.accidental_at(step) returns _
+  claim as_read(melody, step, bar, count) == in_force(melody, step, bar, count)
+
+  if count > 0 { reader_keeps_up(melody, step, bar, count - 1) }
+}
+
+pub proof fn reads_as_meant(melody: Melody, position: Size) {
+  require position < melody.notes.size and can_be_printed(melody)
+
+  spec note = melody.notes[position]
+  claim as_read(melody, note.pitch.step, note.bar, position + 1) == note.pitch.accidental
+
+  reader_keeps_up(melody, note.pitch.step, note.bar, position + 1)
+}
