@@ -3,12 +3,12 @@ import ./interval { Interval }
 import ./key { Key }
 import ./pitch { Pitch }
 
-// A quarter note lasts one beat.
-pub type Beats = Int where 1 <= it <= 4
+// A quarter note, a half note or a dotted half note.
+pub type Beats = Int where 1 <= it <= 3
 
 pub data Note { pitch: Pitch, beats: Beats, bar: Int }
 
-pub data Melody { key: Key, beats_per_bar: Beats, notes: List<Note> }
+pub data Melody { key: Key, beats_per_bar: Int, notes: List<Note> }
 
 pub fn Melody.transposed(self, by: Interval) -> Melody {
   notes = @notes.map(note => Note { ..note, pitch: note.pitch.transposed(by) })

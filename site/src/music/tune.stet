@@ -26,7 +26,7 @@ pub data Tune {
   signature: Signature,
   mode: Mode,
   octave: Octave,
-  beats_per_bar: Beats,
+  beats_per_bar: Int,
   notes: List<ScaleNote>,
 }
 
