@@ -1,0 +1,53 @@
+// What's being played now. Only one thing plays at a time, so that no clash is an accident.
+import icons { Icon }
+import ../music/instrument { Instrument }
+import ./synthesizer { Speaker }
+import ./tones { Stand }
+
+// Which of the page's performances this is, so that only its own button and staves light up.
+pub type Cue = opening | part(Instrument)
+
+// `position` is the note that's sounding.
+data Progress { cue: Cue, position: Int }
+
+var progress: Progress? = none
+
+pub fn position_in(cue: Cue) -> Int? {
+  now = try @progress
+  if now.cue == cue { now.position } else { none }
+}
+
+// All the pages have the same rhythm, so the first one keeps the time.
+pub action play(cue: Cue, stands: List<Stand>) {
+  restart if running
+
+  Speaker.silence()
+  Speaker.play(stands.flat_map(stand => stand.tones()))
+  for position, note in stands[0].page.notes {
+    @progress = Progress { cue, position }
+    await sleep(tones.beat * note.beats)
+  }
+
+  @progress = none
+}
+
+pub fn stop() {
+  play.stop()
+  @progress = none
+  Speaker.silence()
+}
+
+// While its performance is going on, this button stops it.
+pub view PlayButton(cue: Cue, stands: List<Stand>, label: Str, ...button) {
+  live is_playing = position_in(cue) is not none
+
+  <button
+    type="button"
+    aria-pressed={@is_playing}
+    on.click={if @is_playing { stop() } else { play(cue, stands) }}
+    ...
+  >
+    <Icon name={if @is_playing { icons.square } else { icons.play }}/>
+    <span>{label}</span>
+  </button>
+}
