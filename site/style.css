@@ -23,3 +23,62 @@
 .voice-saxophone { --voice: light-dark(#16754f, #62d0a0); }
 
 body { color: var(--ink); }
+
+main { max-width: 72rem; margin: 0 auto; padding: 0 1.5rem 4rem; }
+
+.masthead {
+  display: grid;
+  grid-template-columns: minmax(0, 5fr) minmax(0, 7fr);
+  gap: 3.5rem;
+  align-items: center;
+  padding: 2.5rem 0;
+}
+
+h1 { margin: 0.6rem 0 1.4rem; font-size: clamp(2.75rem, 6vw, 4.75rem); font-weight: 500; line-height: 1; letter-spacing: -0.025em; }
+
+.kicker {
+  color: var(--primary-text);
+  font: 600 0.78rem var(--font-sans);
+  letter-spacing: 0.12em;
+  text-transform: uppercase;
+}
+
+.lede { margin-bottom: 1rem; font: 1.25rem/1.5 var(--font-serif); }
+.aside { color: var(--faint-ink); font: 0.9rem/1.5 var(--font-sans); }
+
+/* Every figure is a sheet of paper on the desk. */
+.sheet {
+  margin: 0;
+  padding: 1.25rem;
+  border: 1px solid var(--edge);
+  border-radius: 0.6rem;
+  background: var(--paper);
+  box-shadow: 0 1px 2px rgb(60 40 10 / 0.06), 0 12px 32px -12px rgb(60 40 10 / 0.18);
+}
+
+.sheet figcaption {
+  display: flex;
+  flex-wrap: wrap;
+  gap: 0.75rem 1.5rem;
+  align-items: center;
+  justify-content: space-between;
+  margin-top: 0.9rem;
+  padding-top: 1rem;
+  border-top: 1px solid var(--edge);
+  color: var(--ink);
+  font-size: 1rem;
+}
+
+.sheet p { margin: 0; }
+.sheet figcaption > p { flex: 1 1 16rem; }
+
+@media (max-width: 900px) {
+  .masthead { grid-template-columns: minmax(0, 1fr); gap: 1.5rem; padding-top: 1.5rem; }
+}
+
+@media (max-width: 640px) {
+  :root { --name-size: 14px; }
+  main { padding-inline: 1rem; }
+  .lede { font-size: 1.1rem; }
+  .sheet { margin-inline: -0.5rem; padding: 0.9rem 0.6rem; }
+}

@@ -1,32 +1,27 @@
-import ./engraving/layout
-import ./engraving/staff { Staff }
-import ./music/instrument { Instrument }
-import ./music/part
-import ./music/songbook { Song }
-import ./sound/playback { PlayButton }
+// An essay on why players read different notes to make the same sound.
+import ./essay/opening { Opening }
 import ./sound/synthesizer { Speaker, Synthesizer }
-import ./sound/tones { Stand }
 
 with Speaker = Synthesizer {}
 
 view Page() {
   <main>
-    <h1>"Why the Parts Differ"</h1>
-    for player in Instrument.all {
-      page = part.written_for(player, Song.mountain_king.tune().melody(), :simpler).page
-      <div class="voice-{player.name}">
-        <PlayButton
-          cue={:part(player)}
-          stands={[Stand { voice: :wind(player), page }]}
-          label="Hear the {player.name}"
-        />
-        <Staff
-          melody={page}
-          frame={layout.frame_for(page, 720, 2)}
-          label={player.part_name}
-          sounding={playback.position_in(:part(player))}
-        />
+    <header class="masthead">
+      <div>
+        <p class="kicker">"A note from the returns desk"</p>
+        <h1>"Why the Parts Differ"</h1>
+        <p class="lede">
+          "Every week, someone brings a piece of music back to our shop. “It’s the right tune,” they say, "
+          "“but it sounds dreadful with the others.” There’s never a misprint. They bought the part for "
+          "a different instrument."
+        </p>
+        <p class="lede">
+          <b>"Drag the melody down the staves."</b>
+          " The notes on the page will change each time. The notes that you hear won’t."
+        </p>
+        <p class="aside">"Turn your sound on: everything here can be heard."</p>
       </div>
-    }
+      <Opening/>
+    </header>
   </main>
 }
