@@ -72,6 +72,22 @@ h1 { margin: 0.6rem 0 1.4rem; font-size: clamp(2.75rem, 6vw, 4.75rem); font-weig
 .sheet p { margin: 0; }
 .sheet figcaption > p { flex: 1 1 16rem; }
 
+.toolbar {
+  display: flex;
+  flex-wrap: wrap;
+  gap: 0.6rem 1rem;
+  align-items: center;
+  justify-content: space-between;
+  margin-bottom: 1rem;
+}
+
+.chapter { max-width: 56rem; margin: 4.5rem auto 0; }
+.chapter > h2, .chapter > p { max-width: 40rem; margin: 0 auto 1.2rem; }
+.chapter > h2 { font: 500 clamp(1.6rem, 4vw, 2.3rem) / 1.15 var(--font-serif); }
+.chapter > p { font: 1.2rem/1.6 var(--font-serif); }
+.chapter > .sheet { margin-block: 2rem; }
+.numeral { margin-right: 0.6em; color: var(--primary-text); font-style: italic; }
+
 @media (max-width: 900px) {
   .masthead { grid-template-columns: minmax(0, 1fr); gap: 1.5rem; padding-top: 1.5rem; }
 }
@@ -79,6 +95,7 @@ h1 { margin: 0.6rem 0 1.4rem; font-size: clamp(2.75rem, 6vw, 4.75rem); font-weig
 @media (max-width: 640px) {
   :root { --name-size: 14px; }
   main { padding-inline: 1rem; }
-  .lede { font-size: 1.1rem; }
+  .lede, .chapter > p { font-size: 1.1rem; }
+  .chapter { margin-top: 3rem; }
   .sheet { margin-inline: -0.5rem; padding: 0.9rem 0.6rem; }
 }

@@ -1,4 +1,5 @@
 // An essay on why players read different notes to make the same sound.
+import ./essay/one_note { OneNote }
 import ./essay/opening { Opening }
 import ./sound/synthesizer { Speaker, Synthesizer }
 
@@ -23,5 +24,6 @@ view Page() {
       </div>
       <Opening/>
     </header>
+    <OneNote/>
   </main>
 }

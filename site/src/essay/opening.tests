@@ -26,7 +26,7 @@ test "the melody is rewritten for each staff that it's dragged over, and sounds 
   expect read_staff(tab, "#opening button.voice-clarinet") == "#F5 #C5 | D4 D4 A4 A4 B4 B4 A4"
   expect tab.count(css("#opening .blank")) == 1
   expect caption(tab) == "The horn reads it in G major. You hear C major."
-  expect tab.texts(css(".heard text")) == ["C", "C", "G", "G", "A", "A", "G"]
+  expect tab.texts(css("#opening .heard text")) == ["C", "C", "G", "G", "A", "A", "G"]
   expect last_heard(:wind(:horn)) == twinkle
 }
 
@@ -54,7 +54,7 @@ test "all four sound the same pitches, which light up in turn until they're stop
   for reader in Instrument.all { expect last_heard(:wind(reader)) == twinkle }
   wait(900ms)
   expect tab.texts(css("#opening button .sounding .name")) == ["G", "A", "D", "E"]
-  expect tab.texts(css(".heard .lit text")) == ["G"]
+  expect tab.texts(css("#opening .heard .lit text")) == ["G"]
 
   silences = Speaker.silence.calls.size
   tab.click("Hear all four at once")

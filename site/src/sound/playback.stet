@@ -1,10 +1,11 @@
 // What's being played now. Only one thing plays at a time, so that no clash is an accident.
 import icons { Icon }
+import ../music/instrument { Instrument }
 import ./synthesizer { Speaker }
 import ./tones { Stand }
 
 // Which of the page's performances this is, so that only its own button and staves light up.
-pub type Cue = opening | opening_quartet
+pub type Cue = opening | opening_quartet | one_note(Instrument) | chord
 
 // `position` is the note that's sounding.
 data Progress { cue: Cue, position: Int }
