@@ -81,6 +81,9 @@ h1 { margin: 0.6rem 0 1.4rem; font-size: clamp(2.75rem, 6vw, 4.75rem); font-weig
   margin-bottom: 1rem;
 }
 
+/* A staff, with handles laid over it. */
+.handled { position: relative; }
+
 .chapter { max-width: 56rem; margin: 4.5rem auto 0; }
 .chapter > h2, .chapter > p { max-width: 40rem; margin: 0 auto 1.2rem; }
 .chapter > h2 { font: 500 clamp(1.6rem, 4vw, 2.3rem) / 1.15 var(--font-serif); }

@@ -1,12 +1,26 @@
 // An essay on why players read different notes to make the same sound.
+import widgets/shortcuts
+import ./essay/draft
+import ./essay/editor { Editor }
 import ./essay/one_note { OneNote }
 import ./essay/opening { Opening }
 import ./sound/synthesizer { Speaker, Synthesizer }
 
 with Speaker = Synthesizer {}
 
+fn press_key(event: KeyEvent) {
+  keys = shortcuts.keys_of(event) else return
+  match keys {
+    "mod+z" => draft.go_back()
+    "mod+shift+z" | "mod+y" => draft.go_forward()
+    else => return
+  }
+
+  event.prevent_default()
+}
+
 view Page() {
-  <main>
+  <main on.keydown={press_key(event)}>
     <header class="masthead">
       <div>
         <p class="kicker">"A note from the returns desk"</p>
@@ -25,5 +39,6 @@ view Page() {
       <Opening/>
     </header>
     <OneNote/>
+    <Editor/>
   </main>
 }

@@ -50,9 +50,9 @@ fn land_on(index: Int) {
 }
 
 fn pick_up(event: PointerEvent) {
-  if event.button != 0 or @grip is not none { return }
+  if event.button != 0 { return }
   playback.stop()
-  @grip = Grip { pointer: event.id, row: @row, y: event.client_y }
+  @grip = Grip { pointer: event.id, row: @row.round(), y: event.client_y }
 }
 
 // The card is exactly one row tall.

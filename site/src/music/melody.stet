@@ -15,6 +15,10 @@ pub fn Melody.transposed(self, by: Interval) -> Melody {
   Melody { key: @key.transposed(by), beats_per_bar: @beats_per_bar, notes }
 }
 
+pub fn Melody.excerpt(self, first: Size, end: Size) -> Melody {
+  Melody { ..self, notes: @notes[first..end] }
+}
+
 // Such as "F♯4 G4".
 pub fn Melody.note_names(self) -> Text { @notes.map(note => note.pitch.full_name()).join(" ") }
 

@@ -5,7 +5,7 @@ import ./synthesizer { Speaker }
 import ./tones { Stand }
 
 // Which of the page's performances this is, so that only its own button and staves light up.
-pub type Cue = opening | opening_quartet | one_note(Instrument) | chord
+pub type Cue = opening | opening_quartet | one_note(Instrument) | chord | touched_note | tune
 
 // `position` is the note that's sounding.
 data Progress { cue: Cue, position: Int }
@@ -29,6 +29,10 @@ pub action play(cue: Cue, stands: List<Stand>) {
   }
 
   @progress = none
+}
+
+pub fn play_note(stand: Stand, position: Size) {
+  play(:touched_note, [Stand { ..stand, page: stand.page.excerpt(position, position + 1) }])
 }
 
 pub fn stop() {

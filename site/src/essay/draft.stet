@@ -1,0 +1,98 @@
+// The reader's own tune, which every chapter from the second on is drawn from.
+import extra/undo
+import ../music/melody { Melody }
+import ../music/songbook { Song }
+import ../music/tune { Inflection, Tune }
+import ../sound/playback
+
+// `song` is what the tune started as.
+data Draft { song: Song, tune: Tune }
+
+// The pointer that holds the selected note, and where it went down. The lengths are in pixels.
+pub data Grip { pointer: Int, y: F64, step_height: F64 }
+
+// A drag is one step to undo, however far it wanders. So it keeps the draft from before it.
+data Drag { grip: Grip, position: Size, before: Draft }
+
+var draft = Draft { song: :mountain_king, tune: Song.mountain_king.tune() }
+var history = undo.History<Draft>.new()
+var last_selected: Size = 0
+
+var drag: Drag? = none
+
+pub live song = @draft.song
+pub live current = @draft.tune
+pub live concert: Melody = @current.melody()
+
+// Staves are sized by this, so that they don't move under a note that's being dragged.
+pub live settled: Melody = (@drag?.before else @draft).tune.melody()
+
+// Another song may have fewer notes.
+pub live selected: Size = if @last_selected < @current.notes.size { @last_selected } else { 0 }
+
+pub live can_undo = @history.can_undo()
+pub live can_redo = @history.can_redo()
+
+// What's playing would no longer match the page, so every change stops it.
+fn interrupt() {
+  end_drag()
+  playback.stop()
+}
+
+fn change_to(next: Draft) {
+  interrupt()
+  @history.change(edit @draft, (edit it) => it = next)
+}
+
+fn reshape(next: Tune) { change_to(Draft { song: @song, tune: next }) }
+
+pub fn start_from(chosen: Song) { change_to(Draft { song: chosen, tune: chosen.tune() }) }
+
+pub fn select(position: Size) { @last_selected = position }
+
+pub fn move_selected(steps: Int) {
+  var next = copy @current
+  next.move_note(@selected, steps)
+  reshape(next)
+}
+
+pub fn inflect_selected(inflection: Inflection) {
+  var next = copy @current
+  next.notes[@selected].inflection = inflection
+  reshape(next)
+}
+
+pub fn go_back() {
+  interrupt()
+  @history.undo(edit @draft)
+}
+
+pub fn go_forward() {
+  interrupt()
+  @history.redo(edit @draft)
+}
+
+// A second finger takes over from the first.
+pub fn begin_drag(position: Size, grip: Grip) {
+  interrupt()
+  select(position)
+  @drag = Drag { grip, position, before: @draft }
+}
+
+pub fn is_held_by(pointer: Int) -> Bool { @drag?.grip.pointer == pointer }
+
+// This counts from where the drag began, so a note that comes back gets its accidental back.
+pub fn drag_to(y: F64) {
+  Drag { grip, position, before } = @drag else return
+  var next = copy before
+  next.tune.move_note(position, ((grip.y - y) / grip.step_height).round().to_int_clamped(-99, 99))
+  @draft = next
+}
+
+pub fn end_drag() {
+  if @drag.take() is some(ended) and ended.before != @draft { @history.record(ended.before) }
+}
+
+pub fn cancel_drag() {
+  if @drag.take() is some(canceled) { @draft = canceled.before }
+}

@@ -1,0 +1,153 @@
+// The second chapter, in which the reader reshapes a tune.
+import icons { Icon }
+import ../engraving/layout
+import ../engraving/staff { Staff }
+import ../music/songbook { Song }
+import ../music/tune { Inflection, ScaleNote }
+import ../sound/playback { PlayButton }
+import ../sound/tones { Stand }
+import ./chapter { Chapter }
+import ./draft
+import ./note_handles { NoteHandles }
+import ./screen
+
+const inflections: List<Inflection> = [-1, 0, 1]
+
+live piano = Stand { voice: :piano, page: draft.concert }
+
+// The positions at which each line starts and ends. A phone gets two bars to a line, so that a
+// finger can tell the notes apart.
+fn lines() -> List<(Size, Size)> {
+  notes = draft.concert.notes
+  if screen.is_narrow and notes.find_where(note => note.bar == 2) is some(middle) {
+    return [(0, middle), (middle, notes.size)]
+  }
+
+  [(0, notes.size)]
+}
+
+fn sound_selected() { playback.play_note(@piano, draft.selected) }
+
+pub view Editor() {
+  <Chapter number={2} title="Make a tune of your own">
+    <p>
+      "This staff shows what the audience should hear, which musicians call "
+      <i>"concert pitch"</i> ". "
+      "Drag any note up or down, or start from another tune. The rest of this page will use whatever you "
+      "leave here."
+    </p>
+    <figure id="editor" class="sheet">
+      <div class="toolbar">
+        <label class="song">
+          "Start from"
+          <select value={draft.song} on.change={draft.start_from(value)}>
+            for song in Song.all { <option value={song.name}>{song.title}</option> }
+          </select>
+        </label>
+        <div class="row">
+          <button
+            type="button"
+            class="ghost"
+            disabled={not draft.can_undo}
+            on.click={draft.go_back()}
+          >
+            <Icon name={icons.undo_2}/>"Undo"
+          </button>
+          <button
+            type="button"
+            class="ghost"
+            disabled={not draft.can_redo}
+            on.click={draft.go_forward()}
+          >
+            <Icon name={icons.redo_2}/>"Redo"
+          </button>
+          <button
+            type="button"
+            class="ghost"
+            disabled={draft.current == draft.song.tune()}
+            on.click={draft.start_from(draft.song)}
+          >
+            <Icon name={icons.rotate_ccw}/>"Start over"
+          </button>
+        </div>
+      </div>
+      for (first, end) in lines() key first { <Line first={first} end={end}/> }
+      <figcaption>
+        <NoteControls/>
+        <PlayButton cue={:tune} stands={[@piano]} label="Hear your tune" class="primary"/>
+      </figcaption>
+    </figure>
+  </Chapter>
+}
+
+view Line(first: Size, end: Size) {
+  live page = draft.concert.excerpt(first, end)
+  live frame = layout.frame_for(
+    draft.settled.excerpt(first, end),
+    if screen.is_narrow { 360 } else { 640 },
+    layout.signature_room([@page]),
+    margin: 32,
+  )
+
+  <div class="handled">
+    <Staff
+      melody={@page}
+      frame={@frame}
+      label="Your tune"
+      sounding={playback.position_in(:tune).map(it => it - first)}
+    />
+    <NoteHandles
+      id="tune"
+      label="Your tune"
+      page={@page}
+      first={first}
+      frame={@frame}
+      on.touch={sound_selected()}
+    />
+  </div>
+}
+
+view NoteControls() {
+  live note = draft.current.notes[draft.selected]
+
+  fn move(steps: Int) {
+    draft.move_selected(steps)
+    sound_selected()
+  }
+
+  <div class="row">
+    <span>"Note {draft.selected + 1}"</span>
+    <button
+      type="button"
+      class="icon"
+      aria-label="Move the note down"
+      disabled={@note.degree == tune.lowest_degree}
+      on.click={move(-1)}
+    >
+      <Icon name={icons.arrow_down}/>
+    </button>
+    <button
+      type="button"
+      class="icon"
+      aria-label="Move the note up"
+      disabled={@note.degree == tune.highest_degree}
+      on.click={move(1)}
+    >
+      <Icon name={icons.arrow_up}/>
+    </button>
+    <div class="segmented" role="group" aria-label="Lower or raise the note by a semitone">
+      for inflection in inflections {
+        <button
+          type="button"
+          aria-pressed={@note.inflection == inflection}
+          on.click={
+            draft.inflect_selected(inflection)
+            sound_selected()
+          }
+        >
+          {draft.current.pitch_of(ScaleNote { ..@note, inflection }).name()}
+        </button>
+      }
+    </div>
+  </div>
+}
