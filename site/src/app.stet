@@ -2,6 +2,7 @@
 import widgets/shortcuts
 import ./essay/draft
 import ./essay/editor { Editor }
+import ./essay/guess { Guessing }
 import ./essay/one_note { OneNote }
 import ./essay/opening { Opening }
 import ./sound/synthesizer { Speaker, Synthesizer }
@@ -40,5 +41,6 @@ view Page() {
     </header>
     <OneNote/>
     <Editor/>
+    <Guessing/>
   </main>
 }

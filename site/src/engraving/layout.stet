@@ -9,7 +9,7 @@ pub const signature_x = 44
 
 const top_line_step = 38
 const time_signature_width = 34
-const bar_line_share = 3
+const bar_line_share = 4
 
 // How far a note's head and its accidental can reach above or below its middle.
 const note_reach = 19
@@ -28,16 +28,16 @@ pub data Frame { width: Int, signature_room: Int, top: Int, bottom: Int }
 
 pub fn Frame.height(self) -> Int { @bottom - @top }
 
-// The smallest frame that holds all of this melody, with `margin` to spare above and below the
+// The smallest frame that holds any of these melodies, with at least `margin` above and below the
 // staff.
 pub fn frame_for(
-  melody: Melody,
+  melodies: [Melody],
   width: Int,
   signature_room: Int,
   margin: Int = clef_reach,
 ) -> Frame {
   var top = -margin, bottom = staff_height + margin
-  for note in melody.notes {
+  for note in melodies.flat_map(melody => melody.notes) {
     top = min(top, y_of(note.pitch.step) - note_reach)
     bottom = max(bottom, y_of(note.pitch.step) + note_reach)
   }
@@ -60,7 +60,7 @@ pub fn columns(melody: Melody, frame: Frame) -> Columns {
   var notes = List<Int>(), bar_lines = List<Int>(), used = 0
   for i, note in melody.notes {
     if i > 0 and note.bar != melody.notes[i - 1].bar {
-      bar_lines.push(used - 3)
+      bar_lines.push(used - bar_line_share)
       used += bar_line_share
     }
 

@@ -18,13 +18,13 @@ test "stems go down from the middle line and above" {
 }
 
 test "a frame grows to hold the highest and lowest notes" {
-  frame = frame_for(melody_of(0, "C7 C3"), 600, 0)
+  frame = frame_for([melody_of(0, "C7"), melody_of(0, "C3")], 600, 0)
   expect frame.top == -55 - note_reach and frame.bottom == 85 + note_reach + names_height
 }
 
 test "notes keep their distance from each other and from bar lines, even on a narrow staff" {
   melody = each(Song.all).tune().melody()
-  found = columns(melody, frame_for(melody, 560, 7))
+  found = columns(melody, frame_for([melody], 560, 7))
   expect found.bar_lines.size == melody.notes[melody.notes.size - 1].bar
   for i, x in found.notes {
     expect (found.notes.get(i + 1) else 560) - x >= 24

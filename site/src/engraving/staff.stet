@@ -1,17 +1,18 @@
 // A melody drawn on a staff, with each note's name below it.
+import ../music/instrument { Stray }
 import ../music/key { Key }
 import ../music/melody { Melody, Note }
 import ./accidentals
 import ./glyphs { Accidental, Clef, Head }
 import ./layout { Frame, staff_height, y_of }
 
-// `strays` and `sounding` are positions in the melody: the notes that are out of range, and the one
-// that's being played. `children` are drawn behind the notes.
+// `sounding` is the position of the note that's being played. `children` are drawn behind the
+// notes.
 pub view Staff(
   melody: Melody,
   frame: Frame,
   label: Str,
-  strays: [Int] = [],
+  strays: [Stray] = [],
   sounding: Int? = none,
   children: view() = view() {},
 ) {
@@ -35,7 +36,7 @@ pub view Staff(
       for i, note in melody.notes key i {
         <g
           class="note"
-          class.stray={strays.has(i)}
+          class.stray={strays.any(stray => stray.position == i)}
           class.sounding={sounding == i}
           transform="translate({@columns.notes[i]} 0)"
         >

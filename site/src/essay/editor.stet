@@ -83,7 +83,7 @@ pub view Editor() {
 view Line(first: Size, end: Size) {
   live page = draft.concert.excerpt(first, end)
   live frame = layout.frame_for(
-    draft.settled.excerpt(first, end),
+    [draft.settled.excerpt(first, end)],
     if screen.is_narrow { 360 } else { 640 },
     layout.signature_room([@page]),
     margin: 32,

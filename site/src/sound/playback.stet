@@ -5,7 +5,14 @@ import ./synthesizer { Speaker }
 import ./tones { Stand }
 
 // Which of the page's performances this is, so that only its own button and staves light up.
-pub type Cue = opening | opening_quartet | one_note(Instrument) | chord | touched_note | tune
+pub type Cue =
+  | opening
+  | opening_quartet
+  | one_note(Instrument)
+  | chord
+  | touched_note
+  | tune
+  | guess
 
 // `position` is the note that's sounding.
 data Progress { cue: Cue, position: Int }

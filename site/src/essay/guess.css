@@ -1,0 +1,21 @@
+figure { --portrait-size: 2.2rem; }
+
+.players { margin-bottom: 1rem; }
+.players :global([role="tab"]) { flex: 1; justify-content: center; height: auto; padding-block: 0.4rem; }
+.player { display: flex; gap: 0.6rem; align-items: center; color: var(--voice); font-weight: 600; }
+
+.toolbar { margin-bottom: 0; }
+.row { --gap: 0.4rem; }
+.distance { margin-left: 0.4rem; }
+
+.sliding { margin-top: 0.5rem; border-radius: 0.4rem; cursor: ns-resize; touch-action: none; }
+.targets { fill: var(--ink); opacity: 0.2; }
+
+.right { color: var(--voice); }
+.wrong { color: var(--alarm); }
+figcaption > p { min-height: 3em; align-content: center; }
+
+@media (max-width: 640px) {
+  .players :global([role="tab"]) { padding-inline: 0; }
+  .player { flex-direction: column; gap: 0.1rem; font-size: 0.75rem; }
+}

@@ -1,0 +1,89 @@
+import test_tabs { BrowserTab, css, open_tab }
+import ../reading { read_staff }
+import ../sound/listening { QuietSpeaker, last_heard }
+import ../sound/synthesizer { Speaker }
+
+with test_tabs, Speaker = QuietSpeaker {}
+
+fn verdict(tab: BrowserTab) -> Text { tab.texts(css("#guess [role=status]")).join("") }
+
+fn slide(tab: BrowserTab, way: Str, times: Int) {
+  for _ in 0..times { tab.click("Slide {way} a semitone") }
+}
+
+test "sliding the wrong way doubles the error, which is heard against the piano" {
+  tab = open_tab("/")
+  expect verdict(tab) == "Your tune starts on D4. What must the clarinet read to sound that?"
+  slide(tab, "down", 2)
+  tab.click("Check by ear")
+  expect verdict(tab)
+    == "That’s 4 semitones too low. The clarinet reads C4 and sounds B♭3, but your tune starts on D4."
+  expect last_heard(:piano)[..3] == [62, 64, 65]
+    and last_heard(:wind(:clarinet))[..3] == [58, 60, 61]
+  expect tab.count(css(".tick")) == 0
+}
+
+test "the right guess is the real part, and moving it again withdraws the verdict" {
+  tab = open_tab("/")
+  tab.point_at("Your guess", 300.0, 100.0)
+  tab.pointer_down()
+  tab.point_at("Your guess", 300.0, 86.0)
+  tab.pointer_up()
+  expect tab.count(css(".tick")) == 0
+  tab.click("Check by ear")
+  expect read_staff(tab, "#guess") == "#F5 | E4 F4 G4 A4 B4 G4 B4 #A4 F4 A4 nA4 nF4 A4"
+  expect verdict(tab)
+    == "That’s the part. The clarinet sounds a major second low, so it reads that much higher."
+  expect last_heard(:wind(:clarinet)) == last_heard(:piano) and tab.count(css(".tick")) == 1
+
+  tab.press_in("Your guess", "up")
+  expect verdict(tab).starts_with("Your tune starts on") and tab.count(css(".tick")) == 0
+}
+
+test "the right letters in the wrong octave are wrong" {
+  tab = open_tab("/")
+  slide(tab, "down", 10)
+  tab.click("Check by ear")
+  expect verdict(tab).starts_with("That’s 12 semitones too low.")
+  slide(tab, "down", 2)
+  tab.press_in("Your guess", "down")
+  expect tab.is_disabled("Slide down a semitone")
+  expect tab.texts(css("#guess .distance")) == ["Down 12 semitones, in D minor"]
+  expect tab.texts(css("#guess .range-warning"))
+    == ["Too low for the clarinet, whose lowest written note is E3: D3 (note 1), E♭3 (note 12)."]
+}
+
+test "each player keeps her own guess, even when the tune changes" {
+  tab = open_tab("/")
+  tab.click("Show me")
+  tab.click("Try the flute")
+  tab.click("Check by ear")
+  expect verdict(tab).contains("trick question")
+  tab.click("Try the horn")
+  slide(tab, "up", 7)
+  tab.press_in("Your guess", "enter")
+  tab.click("Try the saxophone")
+  tab.click("Show me")
+  tab.type("Start from", "Frère Jacques")
+  expect tab.texts(css("#guess .distance")) == ["Up 9 semitones, in D major"]
+  expect verdict(tab).ends_with("You’ve written all four.") and tab.count(css(".tick")) == 4
+}
+
+test "a guess that lands in an awkward key is respelled, and says so" {
+  tab = open_tab("/")
+  slide(tab, "down", 6)
+  expect tab.texts(css("#guess .distance")) == ["Down 6 semitones, in G♯ minor"]
+  expect tab.has_text(css("#guess .announcement"), "this is A♭ minor, with 7 flats")
+}
+
+test "Escape in the middle of a drag brings back the guess and its verdict" {
+  tab = open_tab("/")
+  tab.click("Show me")
+  tab.point_at("Your guess", 300.0, 100.0)
+  tab.pointer_down()
+  tab.point_at("Your guess", 300.0, 40.0)
+  tab.press("escape")
+  tab.point_at("Your guess", 300.0, 20.0)
+  tab.pointer_up()
+  expect verdict(tab).starts_with("That’s the part.")
+}

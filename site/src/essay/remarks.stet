@@ -1,0 +1,16 @@
+// What's said below a part: that its key has a simpler name, and which notes are out of range.
+import icons { Icon }
+import ../music/instrument { Instrument }
+import ../music/part { Part }
+import ./wording
+
+pub view Remarks(player: Instrument, reading: Part) {
+  <div class="remarks" aria-live="polite">
+    if wording.announcement(reading) is some(text) {
+      <p class="announcement"><Icon name={icons.info}/><span>{text}</span></p>
+    }
+    for text in wording.range_warnings(player, reading.page) {
+      <p class="range-warning"><Icon name={icons.triangle_alert}/><span>{text}</span></p>
+    }
+  </div>
+}

@@ -1,0 +1,66 @@
+// The sentences that the page works out, kept apart from the views so that they're quick to test.
+import ../music/instrument { Instrument, Side, Stray }
+import ../music/melody { Melody }
+import ../music/part { Part }
+
+// Such as "a, b and c".
+pub fn listed(items: [Text]) -> Text {
+  if items.size <= 1 { return items.join("") }
+  "{items[..items.size - 1].join(", ")} and {items[items.size - 1]}"
+}
+
+// Such as "2 semitones too low".
+pub fn miss(semitones: Int) -> Text {
+  "{semitones.abs().with_noun("semitone", "semitones")} too {if semitones < 0 { "low" } else { "high" }}"
+}
+
+pub fn announcement(of: Part) -> Text? {
+  keys = try of.equivalents
+  strict = "Spelled by interval, this is {keys.strict.name()}, with {keys.strict.signature_name()}."
+  simpler = "{keys.simpler.name()}, which sounds the same and has {keys.simpler.signature_name()}"
+  if of.page.key == keys.strict {
+    "{strict} It would be simpler in {simpler}."
+  } else {
+    "{strict} It’s respelled here in {simpler}."
+  }
+}
+
+// A sentence for the notes that are too low, and one for those that are too high, if there are any.
+pub fn range_warnings(player: Instrument, page: Melody) -> List<Text> {
+  strays = player.strays(page)
+  var warnings = List<Text>()
+  for side in Side.all {
+    found = strays.filter(stray => stray.side == side)
+    if not found.is_empty() {
+      warnings.push("{limit_on(side, player)}: {name_strays(found)}.")
+    }
+  }
+
+  warnings
+}
+
+fn limit_on(side: Side, player: Instrument) -> Text {
+  match side {
+    :below =>
+      "Too low for the {player.name}, whose lowest written note is {player.lowest.full_name()}"
+    :above =>
+      "Too high for the {player.name}, whose highest written note is {player.highest.full_name()}"
+  }
+}
+
+// Such as "B3 (notes 1 and 3), A3 (note 2)".
+fn name_strays(strays: [Stray]) -> Text {
+  var places = Map<Text, List<Text>>()
+  for stray in strays {
+    places.get_or_insert(stray.pitch.full_name(), []).push("{stray.position + 1}")
+  }
+
+  places
+    .map(
+      (
+        name,
+        numbers,
+      ) => "{name} ({if numbers.size == 1 { "note" } else { "notes" }} {listed(numbers)})"
+    )
+    .join(", ")
+}
