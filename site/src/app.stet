@@ -5,6 +5,7 @@ import ./essay/editor { Editor }
 import ./essay/guess { Guessing }
 import ./essay/one_note { OneNote }
 import ./essay/opening { Opening }
+import ./essay/rehearsal { Rehearsal }
 import ./sound/synthesizer { Speaker, Synthesizer }
 
 with Speaker = Synthesizer {}
@@ -42,5 +43,6 @@ view Page() {
     <OneNote/>
     <Editor/>
     <Guessing/>
+    <Rehearsal/>
   </main>
 }

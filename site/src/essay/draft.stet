@@ -1,6 +1,8 @@
 // The reader's own tune, which every chapter from the second on is drawn from.
 import extra/undo
+import ../music/instrument { Instrument }
 import ../music/melody { Melody }
+import ../music/part { Part }
 import ../music/songbook { Song }
 import ../music/tune { Inflection, Tune }
 import ../sound/playback
@@ -32,6 +34,8 @@ pub live selected: Size = if @last_selected < @current.notes.size { @last_select
 
 pub live can_undo = @history.can_undo()
 pub live can_redo = @history.can_redo()
+
+pub fn part_for(player: Instrument) -> Part { part.written_for(player, @concert, :simpler) }
 
 // What's playing would no longer match the page, so every change stops it.
 fn interrupt() {

@@ -112,9 +112,9 @@ fn distance(semitones: Int) -> Text {
 pub view Guessing() {
   <Chapter number={3} title="Guess what each player must read">
     <p>
-      "Now you’re the publisher. Slide your whole tune up or down the staff until you think that this player "
-      "will sound the pale notes, which are the ones that you want to hear. Then check it by ear: a piano "
-      "will play along at concert pitch."
+      "Now you’re the publisher. Drag your whole tune up or down the staff, until you think that this player "
+      "will sound it at concert pitch. It leaves a pale copy where it began. Then check your guess by ear, "
+      "with a piano playing the real thing."
     </p>
     <figure id="guess" class="sheet voice-{@player.name}">
       <tabs.Tabs

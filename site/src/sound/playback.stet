@@ -13,6 +13,7 @@ pub type Cue =
   | touched_note
   | tune
   | guess
+  | rehearsal
 
 // `position` is the note that's sounding.
 data Progress { cue: Cue, position: Int }

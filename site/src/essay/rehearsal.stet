@@ -1,0 +1,131 @@
+// The fourth chapter, in which the reader hands someone the wrong part.
+import ../engraving/layout
+import ../engraving/staff { Staff }
+import ../music/instrument { Instrument }
+import ../music/part { Part }
+import ../sound/playback { PlayButton }
+import ../sound/tones { Stand }
+import ./chapter { Chapter }
+import ./draft
+import ./piano_roll { PianoRoll }
+import ./portraits { Portrait }
+import ./remarks { Remarks }
+import ./screen
+import ./wording
+
+// What a customer told us, and whose part the flute, clarinet, horn and saxophone had that day.
+table Return | story: Str                                      | parts: List<Instrument> {
+  photocopy  | "We copied the flute part for our clarinetist." | [:flute, :flute, :horn, :saxophone]
+  on_sale    | "He plays alto sax, but the clarinet book was on sale." | [:flute, :clarinet, :horn, :clarinet]
+  dropped    | "Somebody dropped the folders."                 | [:clarinet, :flute, :saxophone, :horn]
+}
+
+const right_parts: List<Instrument> = Instrument.all.map(player => player)
+
+// Whose part is on each player's stand.
+var handed = right_parts
+
+live stands =
+  Instrument.all.map(player => Stand { voice: :wind(player), page: part_on_stand(player).page })
+
+live misled = Instrument.all.filter(player => owner_of_stand(player) != player)
+
+fn owner_of_stand(player: Instrument) -> Instrument { @handed[Int(player)] }
+
+fn part_on_stand(player: Instrument) -> Part { draft.part_for(owner_of_stand(player)) }
+
+fn hand_out(parts: List<Instrument>) {
+  @handed = parts
+  playback.play(:rehearsal, @stands)
+}
+
+fn hand(player: Instrument, owner: Instrument) {
+  @handed[Int(player)] = owner
+  playback.play(:rehearsal, @stands)
+}
+
+live outcome = if @misled.is_empty() {
+  "Four different pages, and one sound."
+} else {
+  who = wording.listed(@misled.map(player => "the {player.name}"))
+  "Nobody misreads a note, yet every note from {who} is wrong."
+}
+
+pub view Rehearsal() {
+  <Chapter number={4} title="Hand someone the wrong part">
+    <p>
+      "The wrong part is hard to spot, because it looks fine and it sounds fine alone: the tune is all there, "
+      "just higher or lower. The trouble starts at the first rehearsal. Change the part on any stand, or "
+      "replay one of our returns."
+    </p>
+    <figure id="rehearsal" class="sheet">
+      <div class="slips">
+        for slip in Return.all {
+          <button
+            type="button"
+            class="plain slip"
+            aria-pressed={@handed == slip.parts}
+            on.click={hand_out(slip.parts)}
+          >
+            "“{slip.story}”"
+          </button>
+        }
+      </div>
+      <div class="stands">
+        for player in Instrument.all { <MusicStand player={player}/> }
+      </div>
+      <p class="aside">"What the room hears, from left to right. Players who agree share a bar."</p>
+      <PianoRoll
+        wanted={draft.concert}
+        stands={@stands}
+        sounding={playback.position_in(:rehearsal)}
+        width={if screen.is_narrow { 370 } else { 850 }}
+        label="The pitch that each player sounds"
+      />
+      <figcaption>
+        <p role="status">{@outcome}</p>
+        <div class="row">
+          <button type="button" disabled={@misled.is_empty()} on.click={hand_out(right_parts)}>
+            "Put it right"
+          </button>
+          <PlayButton cue={:rehearsal} stands={@stands} label="Hear the rehearsal" class="primary"/>
+        </div>
+      </figcaption>
+    </figure>
+    <p>
+      "Parts that are two semitones apart grind against each other on every note. Parts that are five or seven "
+      "apart sound hollow, like a medieval chant, and a band can get a long way before anyone asks why."
+    </p>
+  </Chapter>
+}
+
+view MusicStand(player: Instrument) {
+  live owner = owner_of_stand(player)
+  live reading = part_on_stand(player)
+  live error = part.error(player, @owner)
+  live first_bar = @reading.page.excerpt(0, @reading.page.notes.count(note => note.bar == 0))
+  live room = layout.signature_room(@stands.map(stand => stand.page))
+
+  <div id="stand-{player.name}" class="stand voice-{player.name}" class.misled={@error != 0}>
+    <div class="player"><Portrait of={player}/>{player.title}</div>
+    <div class="page voice-{@owner.name}">
+      <select
+        aria-label="The part on the {player.name}’s stand"
+        value={@owner}
+        on.change={hand(player, value)}
+      >
+        for choice in Instrument.all { <option value={choice.name}>"{choice.title} part"</option> }
+      </select>
+      <Staff
+        melody={@first_bar}
+        frame={layout.frame_for([@first_bar], 190 + @room * layout.sign_width, @room, margin: 26)}
+        label="The first bar for {@owner.part_name}"
+        strays={player.strays(@first_bar)}
+      />
+    </div>
+    <p class="result">
+      if @error == 0 { "Sounds right" } else { "Sounds {wording.miss(@error)}" }
+    </p>
+    <Remarks player={player} reading={@reading}/>
+  </div>
+}

@@ -1,0 +1,69 @@
+import test_tabs { BrowserTab, css, open_tab }
+import ../music/instrument { Instrument }
+import ../reading { read_staff }
+import ../sound/listening { QuietSpeaker, last_heard }
+import ../sound/synthesizer { Speaker }
+
+with test_tabs, Speaker = QuietSpeaker {}
+
+fn results(tab: BrowserTab) -> List<Text> { tab.texts(css(".stand .result")) }
+
+fn first_notes() -> List<Int> { Instrument.all.map(player => last_heard(:wind(player))[0]) }
+
+// How many rows above the tune's outline each of a player's bars is drawn.
+fn rows_above(tab: BrowserTab, player: Instrument) -> List<Int> {
+  targets = tab.bounding_boxes(css(".roll .target"))
+  row = tab.bounding_boxes(css(".roll .row-of-keys"))[0].height
+  bars = tab.bounding_boxes(css(".roll .voice-{player.name}"))
+  List.filled_by(bars.size, i => {
+    gap = (targets[i].y + targets[i].height / 2.0) - (bars[i].y + bars[i].height / 2.0)
+    (gap / row).round().to_int_clamped(-99, 99)
+  })
+}
+
+test "with the right parts, everyone sounds the tune" {
+  tab = open_tab("/")
+  tab.click("Hear the rehearsal")
+  for player in Instrument.all {
+    expect last_heard(:wind(player)) == [62, 64, 65, 67, 69, 65, 69, 68, 64, 68, 67, 63, 67]
+  }
+
+  expect results(tab).all(text => text == "Sounds right") and tab.is_disabled("Put it right")
+}
+
+test "a saxophone with the clarinet's part is heard and drawn seven semitones low" {
+  tab = open_tab("/")
+  tab.set_reduced_motion(true)
+  tab.type("The part on the saxophone’s stand", "Clarinet part")
+  expect read_staff(tab, "#stand-saxophone") == "#F5 | E4 F4 G4 A4"
+  expect first_notes() == [62, 62, 62, 55]
+  expect results(tab)[3] == "Sounds 7 semitones too low"
+  expect rows_above(tab, :saxophone) == List.filled(13, -7)
+  expect rows_above(tab, :flute) == List.filled(13, 0)
+  expect tab.is_visible("Nobody misreads a note, yet every note from the saxophone is wrong.")
+
+  tab.click("Put it right")
+  expect first_notes() == [62, 62, 62, 62]
+    and tab.is_visible("Four different pages, and one sound.")
+  expect tab.value("The part on the saxophone’s stand") == "saxophone"
+}
+
+test "each return hands out the parts that its story tells of" {
+  tab = open_tab("/")
+  tab.click("“We copied the flute part for our clarinetist.”")
+  expect first_notes() == [62, 60, 62, 62]
+  tab.click("“He plays alto sax, but the clarinet book was on sale.”")
+  expect first_notes() == [62, 62, 62, 55]
+  tab.click("“Somebody dropped the folders.”")
+  expect first_notes() == [64, 60, 64, 60]
+  expect results(tab)[..2] == ["Sounds 2 semitones too high", "Sounds 2 semitones too low"]
+}
+
+test "a wrong part is held to the range of whoever has to play it" {
+  tab = open_tab("/")
+  tab.type("Start from", "Für Elise")
+  expect tab.count(css("#rehearsal .range-warning")) == 0
+  tab.type("The part on the horn’s stand", "Saxophone part")
+  expect tab.texts(css("#stand-horn .range-warning"))
+    == ["Too high for the horn, whose highest written note is C6: C♯6 (notes 1, 3 and 5)."]
+}

@@ -1,0 +1,1 @@
+button :global(svg) { fill: currentColor; scale: 0.85; }
