@@ -6,6 +6,7 @@ import ./essay/guess { Guessing }
 import ./essay/one_note { OneNote }
 import ./essay/opening { Opening }
 import ./essay/rehearsal { Rehearsal }
+import ./essay/score { Score }
 import ./sound/synthesizer { Speaker, Synthesizer }
 
 with Speaker = Synthesizer {}
@@ -44,5 +45,6 @@ view Page() {
     <Editor/>
     <Guessing/>
     <Rehearsal/>
+    <Score/>
   </main>
 }

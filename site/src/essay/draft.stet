@@ -1,10 +1,11 @@
 // The reader's own tune, which every chapter from the second on is drawn from.
 import extra/undo
+import ../sound/tones { Stand, Voice }
 import ../music/instrument { Instrument }
 import ../music/melody { Melody }
-import ../music/part { Part }
+import ../music/part { Part, Spelling }
 import ../music/songbook { Song }
-import ../music/tune { Inflection, Tune }
+import ../music/tune { Inflection, Octave, Signature, Tune }
 import ../sound/playback
 
 // `song` is what the tune started as.
@@ -22,6 +23,8 @@ var last_selected: Size = 0
 
 var drag: Drag? = none
 
+pub var spelling = Spelling.simpler
+
 pub live song = @draft.song
 pub live current = @draft.tune
 pub live concert: Melody = @current.melody()
@@ -35,7 +38,17 @@ pub live selected: Size = if @last_selected < @current.notes.size { @last_select
 pub live can_undo = @history.can_undo()
 pub live can_redo = @history.can_redo()
 
-pub fn part_for(player: Instrument) -> Part { part.written_for(player, @concert, :simpler) }
+pub fn part_for(player: Instrument) -> Part { part.written_for(player, @concert, @spelling) }
+
+// A stand that has the right page for its player.
+pub fn stand_for(voice: Voice) -> Stand {
+  match voice {
+    :piano => Stand { voice, page: @concert }
+    :wind(player) => Stand { voice, page: part_for(player).page }
+  }
+}
+
+pub fn sound_selected(voice: Voice) { playback.play_note(stand_for(voice), @selected) }
 
 // What's playing would no longer match the page, so every change stops it.
 fn interrupt() {
@@ -51,6 +64,12 @@ fn change_to(next: Draft) {
 fn reshape(next: Tune) { change_to(Draft { song: @song, tune: next }) }
 
 pub fn start_from(chosen: Song) { change_to(Draft { song: chosen, tune: chosen.tune() }) }
+
+pub fn set_key(signature: Signature) { reshape(Tune { ..@current, signature }) }
+
+pub fn set_octave(octave: Octave) { reshape(Tune { ..@current, octave }) }
+
+pub fn set_spelling(chosen: Spelling) { @spelling = chosen }
 
 pub fn select(position: Size) { @last_selected = position }
 

@@ -5,15 +5,12 @@ import ../engraving/staff { Staff }
 import ../music/songbook { Song }
 import ../music/tune { Inflection, ScaleNote }
 import ../sound/playback { PlayButton }
-import ../sound/tones { Stand }
 import ./chapter { Chapter }
 import ./draft
 import ./note_handles { NoteHandles }
 import ./screen
 
 const inflections: List<Inflection> = [-1, 0, 1]
-
-live piano = Stand { voice: :piano, page: draft.concert }
 
 // The positions at which each line starts and ends. A phone gets two bars to a line, so that a
 // finger can tell the notes apart.
@@ -25,8 +22,6 @@ fn lines() -> List<(Size, Size)> {
 
   [(0, notes.size)]
 }
-
-fn sound_selected() { playback.play_note(@piano, draft.selected) }
 
 pub view Editor() {
   <Chapter number={2} title="Make a tune of your own">
@@ -74,7 +69,12 @@ pub view Editor() {
       for (first, end) in lines() key first { <Line first={first} end={end}/> }
       <figcaption>
         <NoteControls/>
-        <PlayButton cue={:tune} stands={[@piano]} label="Hear your tune" class="primary"/>
+        <PlayButton
+          cue={:tune}
+          stands={[draft.stand_for(:piano)]}
+          label="Hear your tune"
+          class="primary"
+        />
       </figcaption>
     </figure>
   </Chapter>
@@ -94,7 +94,7 @@ view Line(first: Size, end: Size) {
       melody={@page}
       frame={@frame}
       label="Your tune"
-      sounding={playback.position_in(:tune).map(it => it - first)}
+      sounding={playback.position_in([:tune]).map(it => it - first)}
     />
     <NoteHandles
       id="tune"
@@ -102,7 +102,7 @@ view Line(first: Size, end: Size) {
       page={@page}
       first={first}
       frame={@frame}
-      on.touch={sound_selected()}
+      voice={:piano}
     />
   </div>
 }
@@ -112,7 +112,7 @@ view NoteControls() {
 
   fn move(steps: Int) {
     draft.move_selected(steps)
-    sound_selected()
+    draft.sound_selected(:piano)
   }
 
   <div class="row">
@@ -142,7 +142,7 @@ view NoteControls() {
           aria-pressed={@note.inflection == inflection}
           on.click={
             draft.inflect_selected(inflection)
-            sound_selected()
+            draft.sound_selected(:piano)
           }
         >
           {draft.current.pitch_of(ScaleNote { ..@note, inflection }).name()}

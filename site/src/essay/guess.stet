@@ -69,7 +69,7 @@ fn slide_to(wanted: Int) {
 fn check() {
   @guesses[Int(@player)].is_checked = true
   playback.play(:guess, [
-    Stand { voice: :piano, page: draft.concert },
+    draft.stand_for(:piano),
     Stand { voice: :wind(@player), page: @guessed.page },
   ])
 }
@@ -213,7 +213,7 @@ view SlidingStaff() {
       frame={@frame}
       label={@player.part_name}
       strays={@player.strays(@guessed.page)}
-      sounding={playback.position_in(:guess)}
+      sounding={playback.position_in([:guess])}
     >
       <Targets frame={@frame}/>
     </Staff>

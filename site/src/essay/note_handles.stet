@@ -2,6 +2,7 @@
 import ../engraving/layout { Frame }
 import ../music/melody { Melody }
 import ../music/tune
+import ../sound/tones { Voice }
 import ./draft
 
 // A handle's size, in the staff's units. It's only as big as a note, so that a finger anywhere else
@@ -12,20 +13,27 @@ const handle_height = 44
 fn percent(units: Int, whole: Int) -> F64 { 100.0 * F64(units) / F64(whole) }
 
 // `page` may be just one line of the tune, and then `first` is the position of its first note.
-// `on.touch` is called whenever the selected note should be heard.
-pub view NoteHandles(id: HtmlName, label: Str, page: Melody, first: Size, frame: Frame, on.touch) {
+// A note that's touched is played by `voice`.
+pub view NoteHandles(
+  id: HtmlName,
+  label: Str,
+  page: Melody,
+  first: Size,
+  frame: Frame,
+  voice: Voice,
+) {
   fn pick_up(position: Size, event: PointerEvent) {
     if event.button != 0 { return }
     step_height = event.height * F64(layout.step_height) / F64(handle_height)
     draft.begin_drag(position, draft.Grip { pointer: event.id, y: event.client_y, step_height })
-    on.touch()
+    draft.sound_selected(voice)
   }
 
   fn follow(event: PointerEvent) {
     if not draft.is_held_by(event.id) { return }
     before = draft.current
     draft.drag_to(event.client_y)
-    if draft.current != before { on.touch() }
+    if draft.current != before { draft.sound_selected(voice) }
   }
 
   fn go_to(position: Int) {
@@ -46,7 +54,7 @@ pub view NoteHandles(id: HtmlName, label: Str, page: Melody, first: Size, frame:
     }
 
     event.prevent_default()
-    on.touch()
+    draft.sound_selected(voice)
   }
 
   for i, x in layout.columns(page, frame).notes key i {

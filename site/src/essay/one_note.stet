@@ -96,10 +96,7 @@ view Lane(player: Instrument) {
   <button
     type="button"
     class="plain lane voice-{player.name}"
-    class.lit={
-      playback.position_in(:chord) is not none
-        or playback.position_in(:one_note(player)) is not none
-    }
+    class.lit={playback.position_in([:chord, :one_note(player)]) is not none}
     aria-label="The {player.name} reads {@written.name()} and sounds {@heard.name()}"
     on.click={playback.play(:one_note(player), [stand_for(player)])}
   >

@@ -6,7 +6,7 @@ import ../music/instrument { Instrument }
 import ../music/melody { Melody }
 import ../music/part
 import ../music/songbook { Song }
-import ../sound/playback { Cue, PlayButton }
+import ../sound/playback { PlayButton }
 import ../sound/tones { Stand }
 import ./portraits { Portrait }
 import ./screen
@@ -121,7 +121,7 @@ view Row(reader: Instrument) {
           melody={page_for(reader)}
           frame={@frame}
           label={reader.part_name}
-          sounding={playback.position_in(:opening_quartet)}
+          sounding={playback.position_in([:opening_quartet])}
         />
       } else {
         <EmptyStaff frame={@frame}/>
@@ -130,8 +130,7 @@ view Row(reader: Instrument) {
   </button>
 }
 
-live sounding =
-  [Cue.opening, Cue.opening_quartet].filter_map(cue => playback.position_in(cue)).first()
+live sounding = playback.position_in([:opening, :opening_quartet])
 
 view Card() {
   <div

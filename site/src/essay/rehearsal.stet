@@ -78,7 +78,7 @@ pub view Rehearsal() {
       <PianoRoll
         wanted={draft.concert}
         stands={@stands}
-        sounding={playback.position_in(:rehearsal)}
+        sounding={playback.position_in([:rehearsal])}
         width={if screen.is_narrow { 370 } else { 850 }}
         label="The pitch that each player sounds"
       />

@@ -1,4 +1,4 @@
-.remarks > p {
+p.remark {
   display: grid;
   grid-template-columns: auto 1fr;
   gap: 0.5rem;
@@ -10,5 +10,5 @@
   line-height: 1.4;
 }
 
-.remarks :global(svg) { margin-top: 0.1rem; }
+.remark :global(svg) { margin-top: 0.1rem; }
 .range-warning { color: var(--alarm); }

@@ -5,12 +5,16 @@ import ../music/part { Part }
 import ./wording
 
 pub view Remarks(player: Instrument, reading: Part) {
-  <div class="remarks" aria-live="polite">
-    if wording.announcement(reading) is some(text) {
-      <p class="announcement"><Icon name={icons.info}/><span>{text}</span></p>
-    }
+  <div aria-live="polite">
+    <Announcement of={reading}/>
     for text in wording.range_warnings(player, reading.page) {
-      <p class="range-warning"><Icon name={icons.triangle_alert}/><span>{text}</span></p>
+      <p class="remark range-warning"><Icon name={icons.triangle_alert}/><span>{text}</span></p>
     }
   </div>
+}
+
+pub view Announcement(of: Part) {
+  if wording.announcement(of) is some(text) {
+    <p class="remark announcement"><Icon name={icons.info}/><span>{text}</span></p>
+  }
 }

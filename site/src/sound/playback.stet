@@ -2,7 +2,7 @@
 import icons { Icon }
 import ../music/instrument { Instrument }
 import ./synthesizer { Speaker }
-import ./tones { Stand }
+import ./tones { Stand, Voice }
 
 // Which of the page's performances this is, so that only its own button and staves light up.
 pub type Cue =
@@ -14,15 +14,18 @@ pub type Cue =
   | tune
   | guess
   | rehearsal
+  | score
+  | solo(Voice)
 
 // `position` is the note that's sounding.
 data Progress { cue: Cue, position: Int }
 
 var progress: Progress? = none
 
-pub fn position_in(cue: Cue) -> Int? {
+// The note that's sounding, if one of these is being played.
+pub fn position_in(cues: [Cue]) -> Int? {
   now = try @progress
-  if now.cue == cue { now.position } else { none }
+  if cues.has(now.cue) { now.position } else { none }
 }
 
 // All the pages have the same rhythm, so the first one keeps the time.
@@ -51,7 +54,7 @@ pub fn stop() {
 
 // While its performance is going on, this button stops it.
 pub view PlayButton(cue: Cue, stands: List<Stand>, label: Str, ...button) {
-  live is_playing = position_in(cue) is not none
+  live is_playing = position_in([cue]) is not none
 
   <button
     type="button"

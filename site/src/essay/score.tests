@@ -1,0 +1,104 @@
+import test_tabs { BrowserTab, css, open_tab }
+import ../reading { read_staff }
+import ../sound/listening { QuietSpeaker, last_heard }
+import ../sound/synthesizer { Speaker }
+
+with test_tabs, Speaker = QuietSpeaker {}
+
+const respelling = "Respell a part if it has a simpler key"
+
+fn names(tab: BrowserTab, line: Str) -> Text { tab.texts(css("#line-{line} .name")).join(" ") }
+
+fn keys(tab: BrowserTab) -> List<Text> { tab.texts(css("#score .key-name")) }
+
+fn warnings(tab: BrowserTab) -> List<Text> { tab.texts(css("#score .range-warning")) }
+
+fn is_ringed(tab: BrowserTab, player: Instrument, key_name: Str) -> Bool {
+  (ring, stop) = (tab.bounding_box(css(".ring.voice-{player.name}")), tab.bounding_box(key_name))
+  ring.x < stop.x < ring.x + 8.0 and ring.y < stop.y < ring.y + 8.0
+}
+
+test "a new key gives each part its own signature and accidentals" {
+  tab = open_tab("/")
+  tab.set_reduced_motion(true)
+  tab.click("F minor")
+  expect keys(tab) == [
+    "F minor, 4 flats", "F minor, 4 flats", "G minor, 2 flats", "C minor, 3 flats",
+    "D minor, 1 flat",
+  ]
+  expect read_staff(tab, "#line-flute")
+    == "bB4 bE5 bA4 bD5 | F4 G4 A4 B4 C5 A4 C5 nB4 G4 B4 bB4 bG4 B4"
+  expect read_staff(tab, "#line-horn") == "bB4 bE5 bA4 | C5 D5 E5 F5 G5 E5 G5 #F5 D5 F5 nF5 bD5 F5"
+  for (player, key_name) in [
+    (Instrument.flute, "F"),
+    (:horn, "C"),
+    (:clarinet, "G"),
+    (:saxophone, "D"),
+  ] {
+    expect is_ringed(tab, player, "{key_name} minor")
+  }
+}
+
+test "a part of eight sharps is respelled unless the reader says not to, and either way it's announced" {
+  tab = open_tab("/")
+  tab.type("Start from", "Twinkle, Twinkle, Little Star")
+  tab.click("B major")
+  expect read_staff(tab, "#line-saxophone") == "bB4 bE5 bA4 bD5 | A5 A5 E6 E6 F6 F6 E6"
+  expect tab.count(css("#score .announcement")) == 2
+  expect tab.has_text(css("#line-saxophone .announcement"), "It’s respelled here in A♭ major")
+
+  tab.click(respelling)
+  expect read_staff(tab, "#line-saxophone") == "xF5 #C5 #G5 #D5 #A4 #E5 #B4 | G5 G5 D6 D6 E6 E6 D6"
+  expect tab.has_text(css("#line-saxophone .announcement"), "It would be simpler in A♭ major")
+}
+
+test "a concert key that has a simpler name says so" {
+  tab = open_tab("/")
+  tab.click("A♭ minor")
+  expect tab.has_text(css("#line-concert .announcement"), "It would be simpler in G♯ minor")
+}
+
+test "in every key, all four parts sound the tune and transpose back to its spelling" {
+  set_time_limit(120s)
+  tab = open_tab("/")
+  if each(false, true) { tab.click(respelling) }
+  tab.click("Transposed back")
+  keynotes = "A♭ E♭ B♭ F C G D A E B F♯ C♯ G♯ D♯ A♯".words().list()
+  for i, first in [68, 63, 70, 65, 60, 67, 62, 69, 64, 71, 66, 61, 68, 63, 70] {
+    tab.click("{keynotes[i]} minor")
+    tab.click("Hear all four parts")
+    wanted = [0, 2, 3, 5, 7, 3, 7, 6, 2, 6, 5, 1, 5].map(semitones => first + semitones)
+    for player in Instrument.all {
+      expect last_heard(:wind(player)) == wanted[..]
+      expect names(tab, player.name) == names(tab, "concert")
+    }
+  }
+
+  tab.click("D minor")
+  expect names(tab, "concert") == "D E F G A F A G♯ E G♯ G E♭ G"
+}
+
+test "notes that leave a range are marked and named" {
+  tab = open_tab("/")
+  expect warnings(tab).is_empty()
+  tab.click("B minor")
+  expect warnings(tab)
+    == ["Too high for the horn, whose highest written note is C6: C♯6 (notes 5 and 7)."]
+
+  // The horn's B♯5 is the same pitch as its top C, so it isn't among them.
+  expect names(tab, "horn") == "F♯ G♯ A B C♯ A C♯ B♯ G♯ B♯ B G B"
+  expect tab.texts(css("#score .stray .name")) == ["C♯", "C♯"]
+
+  tab.click("Octave down")
+  expect warnings(tab) == ["Too low for the flute, whose lowest written note is C4: B3 (note 1)."]
+  expect tab.is_disabled("Octave down")
+}
+
+test "moving a note in one part moves it in all of them" {
+  tab = open_tab("/")
+  tab.press_in("Alto Saxophone in E♭, note 1", "down")
+  expect last_heard(:wind(:saxophone)) == [60]
+  expect tab.texts(css("#score .note:first-child .name")) == ["C", "C", "D", "G", "A"]
+  tab.click("Hear Horn in F")
+  expect last_heard(:wind(:horn))[..2] == [60, 64] and last_heard(:wind(:flute)).is_empty()
+}
