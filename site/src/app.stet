@@ -1,5 +1,6 @@
 // An essay on why players read different notes to make the same sound.
 import widgets/shortcuts
+import ./essay/buying_guide { BuyingGuide }
 import ./essay/draft
 import ./essay/editor { Editor }
 import ./essay/guess { Guessing }
@@ -46,5 +47,6 @@ view Page() {
     <Guessing/>
     <Rehearsal/>
     <Score/>
+    <BuyingGuide/>
   </main>
 }

@@ -1,0 +1,61 @@
+// The last chapter, which says what to look for on a part and states each instrument's range.
+import fields
+import extra/data_table
+import ../music/instrument { Instrument }
+import ../music/pitch { Pitch }
+import ./chapter { Chapter }
+
+data Advice {
+  instrument: Text,
+  marked: Text,
+  c_sounds: Text,
+  written_range: Text,
+  heard_range: Text,
+}
+
+Advice is fields.Fields
+
+fn advice_for(player: Instrument) -> Advice {
+  (lowest, highest) = (player.lowest, player.highest)
+  Advice {
+    instrument: player.title,
+    marked: player.part_name,
+    c_sounds: player.sounding(Pitch(:c, 5)).name(),
+    written_range: "{lowest.full_name()} to {highest.full_name()}",
+    heard_range: "{player.sounding(lowest).full_name()} to {player.sounding(highest).full_name()}",
+  }
+}
+
+const columns = [
+  data_table.column("instrument", "You play", sortable: false),
+  data_table.column("marked", "Buy the part marked", sortable: false),
+  data_table.column("c_sounds", "Written C sounds", sortable: false),
+  data_table.column("written_range", "Range as written", sortable: false),
+  data_table.column("heard_range", "Range as heard", sortable: false),
+]
+
+pub view BuyingGuide() {
+  live guide =
+    data_table.table(Instrument.all.map(advice_for), advice => advice.instrument, columns)
+
+  <Chapter number={6} title="Before you buy">
+    <p>
+      "The title on the cover won’t tell you whose part it is. Look at the top left corner of the first page, "
+      "and check both the instrument and the letter after it. A clarinet in A, or a tenor saxophone in B♭, "
+      "needs a different part from the ones here."
+    </p>
+    <figure id="buying-guide" class="sheet">
+      <data_table.Table table={@guide} label="Which part to buy"/>
+      <figcaption>
+        <p class="aside">
+          "C4 is middle C, and the number goes up at each C. These ranges are the ones behind this page’s "
+          "warnings. They’re everyday limits, and an expert can go further. Our synthesizer plays every note "
+          "regardless."
+        </p>
+      </figcaption>
+    </figure>
+    <p>
+      "And if you’ve already bought the wrong one, bring it back. It’s the right part for somebody."
+    </p>
+  </Chapter>
+}
