@@ -1,12 +1,13 @@
 // The last chapter, which says what to look for on a part and states each instrument's range.
 import fields
 import extra/data_table
+import ./portraits { Portrait }
 import ../music/instrument { Instrument }
 import ../music/pitch { Pitch }
 import ./chapter { Chapter }
 
 data Advice {
-  instrument: Text,
+  player: Instrument,
   marked: Text,
   c_sounds: Text,
   written_range: Text,
@@ -18,7 +19,7 @@ Advice is fields.Fields
 fn advice_for(player: Instrument) -> Advice {
   (lowest, highest) = (player.lowest, player.highest)
   Advice {
-    instrument: player.title,
+    player,
     marked: player.part_name,
     c_sounds: player.sounding(Pitch(:c, 5)).name(),
     written_range: "{lowest.full_name()} to {highest.full_name()}",
@@ -27,8 +28,8 @@ fn advice_for(player: Instrument) -> Advice {
 }
 
 const columns = [
-  data_table.column("instrument", "You play", sortable: false),
-  data_table.column("marked", "Buy the part marked", sortable: false),
+  data_table.column("player", "You play", sortable: false),
+  data_table.column("marked", "Look for", sortable: false),
   data_table.column("c_sounds", "Written C sounds", sortable: false),
   data_table.column("written_range", "Range as written", sortable: false),
   data_table.column("heard_range", "Range as heard", sortable: false),
@@ -36,7 +37,7 @@ const columns = [
 
 pub view BuyingGuide() {
   live guide =
-    data_table.table(Instrument.all.map(advice_for), advice => advice.instrument, columns)
+    data_table.table(Instrument.all.map(advice_for), advice => advice.player.title, columns)
 
   <Chapter number={6} title="Before you buy">
     <p>
@@ -45,7 +46,17 @@ pub view BuyingGuide() {
       "needs a different part from the ones here."
     </p>
     <figure id="buying-guide" class="sheet">
-      <data_table.Table table={@guide} label="Which part to buy"/>
+      <data_table.Table table={@guide} label="Which part to buy">
+        view cell(advice, field) {
+          if field == "player" {
+            <span class="player voice-{advice.player.name}">
+              <Portrait of={advice.player}/>{advice.player.title}
+            </span>
+          } else {
+            "{@guide.cell_text(advice, field)}"
+          }
+        }
+      </data_table.Table>
       <figcaption>
         <p class="aside">
           "C4 is middle C, and the number goes up at each C. These ranges are the ones behind this page’s "

@@ -181,7 +181,7 @@ view Controls() {
     <div class="row">
       <button type="button" class="ghost" on.click={show_answer()}>"Show me"</button>
       <button type="button" class="primary" on.click={check()}>
-        <Icon name={icons.play}/>"Check by ear"
+        <Icon name={icons.ear}/>"Check by ear"
       </button>
     </div>
   </div>

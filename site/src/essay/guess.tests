@@ -50,7 +50,7 @@ test "the right letters in the wrong octave are wrong" {
   expect tab.is_disabled("Slide down a semitone")
   expect tab.texts(css("#guess .distance")) == ["Down 12 semitones, in D minor"]
   expect tab.texts(css("#guess .range-warning"))
-    == ["Too low for the clarinet, whose lowest written note is E3: D3 (note 1), E♭3 (note 12)."]
+    == ["Too low for the clarinet: D3 (note 1), E♭3 (note 12). Its lowest written note is E3."]
 }
 
 test "each player keeps her own guess, even when the tune changes" {

@@ -76,4 +76,5 @@ button:hover .blank { opacity: 0.8; }
 @media (max-width: 640px) {
   figure { --player-width: 4.4rem; --inset: 0.4rem; --portrait-size: 2.5rem; }
   .player { font-size: 0.72rem; }
+  .tag { left: 0.2rem; padding: 0.1rem 0.5rem 0.1rem 0.3rem; font-size: 0.68rem; }
 }

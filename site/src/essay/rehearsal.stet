@@ -2,6 +2,7 @@
 import ../engraving/layout
 import ../engraving/staff { Staff }
 import ../music/instrument { Instrument }
+import ../music/melody { Melody }
 import ../music/part { Part }
 import ../sound/playback { PlayButton }
 import ../sound/tones { Stand }
@@ -9,7 +10,7 @@ import ./chapter { Chapter }
 import ./draft
 import ./piano_roll { PianoRoll }
 import ./portraits { Portrait }
-import ./remarks { Remarks }
+import ./remarks { Announcement, RangeWarnings }
 import ./screen
 import ./wording
 
@@ -29,6 +30,19 @@ live stands =
   Instrument.all.map(player => Stand { voice: :wind(player), page: part_on_stand(player).page })
 
 live misled = Instrument.all.filter(player => owner_of_stand(player) != player)
+
+// The stands share a frame, so that they're all the same size.
+live first_bars = @stands.map(stand => first_bar(stand.page))
+live signature_room = layout.signature_room(@first_bars)
+
+live frame = layout.frame_for(
+  @first_bars,
+  190 + @signature_room * layout.sign_width,
+  @signature_room,
+  margin: 26,
+)
+
+fn first_bar(page: Melody) -> Melody { page.excerpt(0, page.notes.count(note => note.bar == 0)) }
 
 fn owner_of_stand(player: Instrument) -> Instrument { @handed[Int(player)] }
 
@@ -74,7 +88,9 @@ pub view Rehearsal() {
       <div class="stands">
         for player in Instrument.all { <MusicStand player={player}/> }
       </div>
-      <p class="aside">"What the room hears, from left to right. Players who agree share a bar."</p>
+      <p class="aside">
+        "What the room hears, from left to right. Players who agree share a stripe, and an empty outline is a note that nobody plays."
+      </p>
       <PianoRoll
         wanted={draft.concert}
         stands={@stands}
@@ -82,6 +98,11 @@ pub view Rehearsal() {
         width={if screen.is_narrow { 370 } else { 850 }}
         label="The pitch that each player sounds"
       />
+      <div aria-live="polite">
+        for player in Instrument.all {
+          <RangeWarnings player={player} page={part_on_stand(player).page}/>
+        }
+      </div>
       <figcaption>
         <p role="status">{@outcome}</p>
         <div class="row">
@@ -103,8 +124,7 @@ view MusicStand(player: Instrument) {
   live owner = owner_of_stand(player)
   live reading = part_on_stand(player)
   live error = part.error(player, @owner)
-  live first_bar = @reading.page.excerpt(0, @reading.page.notes.count(note => note.bar == 0))
-  live room = layout.signature_room(@stands.map(stand => stand.page))
+  live page = first_bar(@reading.page)
 
   <div id="stand-{player.name}" class="stand voice-{player.name}" class.misled={@error != 0}>
     <div class="player"><Portrait of={player}/>{player.title}</div>
@@ -117,15 +137,15 @@ view MusicStand(player: Instrument) {
         for choice in Instrument.all { <option value={choice.name}>"{choice.title} part"</option> }
       </select>
       <Staff
-        melody={@first_bar}
-        frame={layout.frame_for([@first_bar], 190 + @room * layout.sign_width, @room, margin: 26)}
+        melody={@page}
+        frame={@frame}
         label="The first bar for {@owner.part_name}"
-        strays={player.strays(@first_bar)}
+        strays={player.strays(@page)}
       />
     </div>
     <p class="result">
       if @error == 0 { "Sounds right" } else { "Sounds {wording.miss(@error)}" }
     </p>
-    <Remarks player={player} reading={@reading}/>
+    <Announcement of={@reading}/>
   </div>
 }

@@ -64,6 +64,6 @@ test "a wrong part is held to the range of whoever has to play it" {
   tab.type("Start from", "Für Elise")
   expect tab.count(css("#rehearsal .range-warning")) == 0
   tab.type("The part on the horn’s stand", "Saxophone part")
-  expect tab.texts(css("#stand-horn .range-warning"))
-    == ["Too high for the horn, whose highest written note is C6: C♯6 (notes 1, 3 and 5)."]
+  expect tab.texts(css("#rehearsal .range-warning"))
+    == ["Too high for the horn: C♯6 (notes 1, 3 and 5). Its highest written note is C6."]
 }

@@ -1,16 +1,21 @@
 // What's said below a part: that its key has a simpler name, and which notes are out of range.
 import icons { Icon }
 import ../music/instrument { Instrument }
+import ../music/melody { Melody }
 import ../music/part { Part }
 import ./wording
 
 pub view Remarks(player: Instrument, reading: Part) {
   <div aria-live="polite">
     <Announcement of={reading}/>
-    for text in wording.range_warnings(player, reading.page) {
-      <p class="remark range-warning"><Icon name={icons.triangle_alert}/><span>{text}</span></p>
-    }
+    <RangeWarnings player={player} page={reading.page}/>
   </div>
+}
+
+pub view RangeWarnings(player: Instrument, page: Melody) {
+  for text in wording.range_warnings(player, page) {
+    <p class="remark range-warning"><Icon name={icons.triangle_alert}/><span>{text}</span></p>
+  }
 }
 
 pub view Announcement(of: Part) {

@@ -83,14 +83,14 @@ test "notes that leave a range are marked and named" {
   expect warnings(tab).is_empty()
   tab.click("B minor")
   expect warnings(tab)
-    == ["Too high for the horn, whose highest written note is C6: C♯6 (notes 5 and 7)."]
+    == ["Too high for the horn: C♯6 (notes 5 and 7). Its highest written note is C6."]
 
   // The horn's B♯5 is the same pitch as its top C, so it isn't among them.
   expect names(tab, "horn") == "F♯ G♯ A B C♯ A C♯ B♯ G♯ B♯ B G B"
   expect tab.texts(css("#score .stray .name")) == ["C♯", "C♯"]
 
   tab.click("Octave down")
-  expect warnings(tab) == ["Too low for the flute, whose lowest written note is C4: B3 (note 1)."]
+  expect warnings(tab) == ["Too low for the flute: B3 (note 1). Its lowest written note is C4."]
   expect tab.is_disabled("Octave down")
 }
 

@@ -31,20 +31,16 @@ pub fn range_warnings(player: Instrument, page: Melody) -> List<Text> {
   var warnings = List<Text>()
   for side in Side.all {
     found = strays.filter(stray => stray.side == side)
-    if not found.is_empty() {
-      warnings.push("{limit_on(side, player)}: {name_strays(found)}.")
-    }
+    if not found.is_empty() { warnings.push(warning(player, side, name_strays(found))) }
   }
 
   warnings
 }
 
-fn limit_on(side: Side, player: Instrument) -> Text {
+fn warning(player: Instrument, side: Side, notes: Str) -> Text {
   match side {
-    :below =>
-      "Too low for the {player.name}, whose lowest written note is {player.lowest.full_name()}"
-    :above =>
-      "Too high for the {player.name}, whose highest written note is {player.highest.full_name()}"
+    :below => "Too low for the {player.name}: {notes}. Its lowest written note is {player.lowest.full_name()}."
+    :above => "Too high for the {player.name}: {notes}. Its highest written note is {player.highest.full_name()}."
   }
 }
 
