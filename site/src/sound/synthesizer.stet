@@ -52,6 +52,9 @@ var audio: AudioContext? = none
 // All the tones that were last asked for go through this, so that they can be faded out together.
 var fader: GainNode? = none
 
+// A wave is slow to make, and making one for each tone would hold up the first beat.
+var waves = Map<Voice, PeriodicWave>()
+
 pub data Synthesizer {}
 
 pub Synthesizer is Speaker {
@@ -78,10 +81,15 @@ action wake(context: AudioContext) {
   await context.resume() catch _ {}
 }
 
-fn fade_out() {
+// The faded tones are then unplugged, so that the browser needn't go on working them out.
+action fade_out() {
+  overlap if running
+
   context = @audio else return
   output = @fader.take() else return
   output.gain.set_target_at_time(0, context.current_time, 0.015)
+  await sleep(200ms)
+  output.disconnect()
 }
 
 fn start_tone(context: AudioContext, tone: Tone, first_beat: F64, output: AudioNode) {
@@ -93,8 +101,7 @@ fn start_tone(context: AudioContext, tone: Tone, first_beat: F64, output: AudioN
   release = start + F64(tone.beats) * seconds_a_beat - 0.06
   end = release + 0.3
 
-  wave = PeriodicWave(context, imag: [0.0] + timbre.harmonics)
-  source = OscillatorNode(context, frequency: tone.frequency(), periodic_wave: wave)
+  source = OscillatorNode(context, frequency: tone.frequency(), periodic_wave: wave_for(context, tone.voice))
   if timbre.vibrato > 0.0 { add_vibrato(context, source, timbre.vibrato, start, end) }
 
   // A note gets brighter as it speaks.
@@ -113,6 +120,13 @@ fn start_tone(context: AudioContext, tone: Tone, first_beat: F64, output: AudioN
   place.connect(output)
   source.start(start)
   source.stop(end)
+}
+
+fn wave_for(context: AudioContext, voice: Voice) -> PeriodicWave {
+  if @waves.get(voice) is some(wave) { return wave }
+  wave = PeriodicWave(context, imag: [0.0] + timbre_of(voice).harmonics)
+  @waves[voice] = wave
+  wave
 }
 
 fn add_vibrato(context: AudioContext, source: OscillatorNode, cents: F64, start: F64, end: F64) {
