@@ -60,7 +60,7 @@ const head = "M-5.8 2.4A6.3 4.4 -22 1 1 5.8 -2.4A6.3 4.4 -22 1 1 -5.8 2.4Z"
 const hole = " M-4.6 2.7A5.3 2 -30 1 0 4.6 -2.7A5.3 2 -30 1 0 -4.6 2.7Z"
 
 pub view Head(beats: Beats) {
-  <path class="head" d={if beats == 1 { head } else { head + hole }}/>
+  <path class.hollow={beats > 1} d={if beats == 1 { head } else { head + hole }}/>
 }
 
 expect glyphs_for(-2) == [:flat, :flat] and glyphs_for(3) == [:double_sharp, :sharp]

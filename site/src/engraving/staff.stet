@@ -95,7 +95,7 @@ view NoteShape(note: Note, sign: Int?) {
     }
     // A dot always goes in a space.
     if note.beats == 3 {
-      <circle cx="12" cy={if @y % 10 == 0 { -5 } else { 0 }} r="1.9"/>
+      <circle class="dot" cx="12" cy={if @y % 10 == 0 { -5 } else { 0 }} r="1.9"/>
     }
   </g>
 }

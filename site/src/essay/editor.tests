@@ -128,3 +128,16 @@ test "a phone gets two lines, and the arrow keys cross from one to the next" {
   tab.type("Start from", "Twinkle, Twinkle, Little Star")
   expect tab.count(css("#editor .staff")) == 1
 }
+
+test "the staff shows the rhythm, and the ledger lines that a note needs" {
+  tab = open_tab("/")
+  tab.type("Start from", "Beautiful Dreamer")
+  expect tab.texts(css("#editor .meter text")) == ["3", "4"]
+  expect tab.count(css("#editor .bar")) == 4
+  expect tab.texts(css("#editor .note:has(.hollow) .name")) == ["B♭", "C"]
+  expect tab.texts(css("#editor .note:has(.dot) .name")) == ["C"]
+  expect tab.count(css("#editor .ledger")) == 0
+  for _ in 0..5 { tab.click("Move the note up") }
+  expect read_staff(tab, "#editor").starts_with("bB4 bE5 bA4 | C6 D5")
+  expect tab.count(css("#editor .ledger")) == 2
+}

@@ -31,3 +31,16 @@ test "a lane plays its own instrument alone" {
   tab.click("The clarinet reads C and sounds B♭")
   expect chord() == [70]
 }
+
+test "each sound is drawn above the key that's pressed for it" {
+  tab = open_tab("/")
+  dots = tab.bounding_boxes(css("#one-note .heard circle"))
+  (white, black) = (tab.bounding_boxes(css(".white")), tab.bounding_boxes(css(".black")))
+
+  // These are the top C, B♭, F and E♭.
+  for i, below in [white[7], black[4], white[3], black[1]] {
+    expect below.x < dots[i].x + dots[i].width / 2.0 < below.x + below.width
+  }
+
+  expect tab.bounding_boxes(css(".pressed")) == [white[3], white[7], black[1], black[4]]
+}

@@ -1,4 +1,4 @@
-import test_tabs { BrowserTab, css, open_tab }
+import test_tabs { BrowserTab, css, open_tab, wait }
 import ../music/instrument { Instrument }
 import ../reading { read_staff }
 import ../sound/listening { QuietSpeaker, last_heard }
@@ -66,4 +66,17 @@ test "a wrong part is held to the range of whoever has to play it" {
   tab.type("The part on the horn’s stand", "Saxophone part")
   expect tab.texts(css("#rehearsal .range-warning"))
     == ["Too high for the horn: C♯6 (notes 1, 3 and 5). Its highest written note is C6."]
+}
+
+test "the roll's labels and its highlight are in the right places" {
+  tab = open_tab("/")
+  tab.click("Hear the rehearsal")
+  wait(1300ms)
+
+  // The fourth note of the tune is G4.
+  fourth = tab.bounding_boxes(css(".roll .target"))[3]
+  label = tab.bounding_box(css(".roll text", text: "G4"))
+  now = tab.bounding_box(css(".roll .now"))
+  expect fourth.y < label.y + label.height / 2.0 < fourth.y + fourth.height
+  expect now.x < fourth.x + fourth.width / 2.0 < now.x + now.width
 }

@@ -1,3 +1,5 @@
+import ./instrument { Instrument }
+import ./part
 import ./songbook { Song }
 
 const elise = Song.fur_elise.tune()
@@ -20,4 +22,22 @@ test "a note stops an octave below the keynote, and two octaves above it" {
   tune.move_note(0, 100)
   tune.move_note(1, -100)
   expect tune.melody().note_names() == "A6 A3 E5 D♯5 E5 B4 D5 C5 A4"
+}
+
+// The proofs speak only of calls that return, so this shows that they do for the page's tunes.
+test "every note that the reader can make has a part for every player" (
+  signature: Signature,
+  mode: Mode,
+  octave: Octave,
+  degree: Degree,
+  inflection: Inflection,
+) {
+  notes = [ScaleNote { degree, inflection, bar: 0 }]
+  concert = Tune { signature, mode, octave, beats_per_bar: 4, notes }.melody()
+  for player in Instrument.all {
+    simpler = part.written_for(player, concert, :simpler)
+    strict = part.written_for(player, concert, :strict)
+    expect simpler.transposed_back() == concert and strict.transposed_back() == concert
+    expect simpler.page.notes[0].pitch.accidental.abs() <= 2
+  }
 }

@@ -101,7 +101,11 @@ fn start_tone(context: AudioContext, tone: Tone, first_beat: F64, output: AudioN
   release = start + F64(tone.beats) * seconds_a_beat - 0.06
   end = release + 0.3
 
-  source = OscillatorNode(context, frequency: tone.frequency(), periodic_wave: wave_for(context, tone.voice))
+  source = OscillatorNode(
+    context,
+    frequency: tone.frequency(),
+    periodic_wave: wave_for(context, tone.voice),
+  )
   if timbre.vibrato > 0.0 { add_vibrato(context, source, timbre.vibrato, start, end) }
 
   // A note gets brighter as it speaks.
