@@ -125,6 +125,9 @@ test "a phone gets two lines, and the arrow keys cross from one to the next" {
   tab.press_in("Your tune, note 7", "right")
   tab.press("down")
   expect names(tab) == "D E F G A F A F E G♯ G E♭ G"
+  tab.click("Hear your tune")
+  wait(3300ms)
+  expect tab.texts(css("#editor .sounding .name")) == ["F"]
   tab.type("Start from", "Twinkle, Twinkle, Little Star")
   expect tab.count(css("#editor .staff")) == 1
 }

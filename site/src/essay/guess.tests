@@ -87,3 +87,11 @@ test "Escape in the middle of a drag brings back the guess and its verdict" {
   tab.pointer_up()
   expect verdict(tab).starts_with("That’s the part.")
 }
+
+test "the pale copy stays at concert pitch" {
+  tab = open_tab("/")
+  slide(tab, "up", 5)
+
+  // The tune starts on D4, which hangs just below the bottom line.
+  expect (tab.attribute(css(".targets > g:first-child"), "transform") else "").ends_with(" 45)")
+}

@@ -89,7 +89,8 @@ pub view Rehearsal() {
         for player in Instrument.all { <MusicStand player={player}/> }
       </div>
       <p class="aside">
-        "What the room hears, from left to right. Players who agree share a stripe, and an empty outline is a note that nobody plays."
+        "What the room hears, from left to right. Players who agree share a block, "
+        "and an empty outline is a note that nobody plays."
       </p>
       <PianoRoll
         wanted={draft.concert}

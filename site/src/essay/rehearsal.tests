@@ -66,6 +66,15 @@ test "a wrong part is held to the range of whoever has to play it" {
   tab.type("The part on the horn’s stand", "Saxophone part")
   expect tab.texts(css("#rehearsal .range-warning"))
     == ["Too high for the horn: C♯6 (notes 1, 3 and 5). Its highest written note is C6."]
+  expect tab.texts(css("#stand-horn .stray .name")) == ["C♯"]
+}
+
+test "a respelled part is announced on whichever stand has it" {
+  tab = open_tab("/")
+  tab.click("C♯ minor")
+  tab.type("The part on the flute’s stand", "Saxophone part")
+  counts = Instrument.all.map(player => tab.count(css("#stand-{player.name} .announcement")))
+  expect counts == [1, 0, 0, 1]
 }
 
 test "the roll's labels and its highlight are in the right places" {

@@ -102,3 +102,16 @@ test "moving a note in one part moves it in all of them" {
   tab.click("Hear Horn in F")
   expect last_heard(:wind(:horn))[..2] == [60, 64] and last_heard(:wind(:flute)).is_empty()
 }
+
+test "a staff stays still while its note is dragged out of range, and the warning comes after" {
+  tab = open_tab("/")
+  tab.resize(1280, 7000)
+  tab.hover("Horn in F, note 1")
+  before = tab.bounding_box(css("#line-horn .staff"))
+  tab.pointer_down()
+  tab.point_at(css("#line-horn .handled"), 100.0, 110.0)
+  expect tab.texts(css("#score .stray .name")).size > 0 and warnings(tab).is_empty()
+  expect tab.bounding_box(css("#line-horn .staff")) == before
+  tab.pointer_up()
+  expect tab.has_text(css("#line-flute .range-warning"), "Too low for the flute")
+}
