@@ -29,7 +29,8 @@ pub live song = @draft.song
 pub live current = @draft.tune
 pub live concert: Melody = @current.melody()
 
-// Staves are sized by this, so that they don't move under a note that's being dragged.
+// The tune as it was before any drag that's going on. Whatever affects the page's height goes by
+// this, so that a staff doesn't move away from under the pointer.
 pub live settled: Melody = (@drag?.before else @draft).tune.melody()
 
 // Another song may have fewer notes.
@@ -39,6 +40,10 @@ pub live can_undo = @history.can_undo()
 pub live can_redo = @history.can_redo()
 
 pub fn part_for(player: Instrument) -> Part { part.written_for(player, @concert, @spelling) }
+
+pub fn settled_part_for(player: Instrument) -> Part {
+  part.written_for(player, @settled, @spelling)
+}
 
 // A stand that has the right page for its player.
 pub fn stand_for(voice: Voice) -> Stand {

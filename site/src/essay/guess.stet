@@ -34,7 +34,7 @@ live guessed = part_at(@guess.semitones)
 
 // How far the first note that comes out is from the first note of the tune.
 live miss =
-  @player.plays(@guessed.page).notes[0].pitch.height() - draft.concert.notes[0].pitch.height()
+  @player.plays(@guessed.page).notes[0].pitch.height() - draft.settled.notes[0].pitch.height()
 
 live next_unsolved = Instrument.all.first_where(other => not is_solved(other))
 
@@ -46,7 +46,7 @@ live frame = layout.frame_for(
 )
 
 fn part_at(semitones: Semitones) -> Part {
-  part.transpose(draft.concert, interval.usual(semitones), :simpler)
+  part.transpose(draft.settled, interval.usual(semitones), :simpler)
 }
 
 fn is_solved(who: Instrument) -> Bool {
@@ -69,7 +69,7 @@ fn slide_to(wanted: Int) {
 fn check() {
   @guesses[Int(@player)].is_checked = true
   playback.play(:guess, [
-    draft.stand_for(:piano),
+    Stand { voice: :piano, page: draft.settled },
     Stand { voice: :wind(@player), page: @guessed.page },
   ])
 }
@@ -223,8 +223,8 @@ view SlidingStaff() {
 // The pale heads that show where the tune is at concert pitch.
 view Targets(frame: Frame) {
   <g class="targets">
-    for i, x in layout.columns(draft.concert, frame).notes key i {
-      note = draft.concert.notes[i]
+    for i, x in layout.columns(draft.settled, frame).notes key i {
+      note = draft.settled.notes[i]
       <g transform="translate({x} {layout.y_of(note.pitch.step)})"><Head beats={note.beats}/></g>
     }
   </g>
@@ -233,7 +233,7 @@ view Targets(frame: Frame) {
 view Verdict() {
   live heard = @player.plays(@guessed.page).notes[0].pitch.full_name()
   live read = @guessed.page.notes[0].pitch.full_name()
-  live wanted = draft.concert.notes[0].pitch.full_name()
+  live wanted = draft.settled.notes[0].pitch.full_name()
 
   if not @guess.is_checked {
     "Your tune starts on {@wanted}. What must the {@player.name} read to sound that?"

@@ -46,7 +46,7 @@ fn first_bar(page: Melody) -> Melody { page.excerpt(0, page.notes.count(note => 
 
 fn owner_of_stand(player: Instrument) -> Instrument { @handed[Int(player)] }
 
-fn part_on_stand(player: Instrument) -> Part { draft.part_for(owner_of_stand(player)) }
+fn part_on_stand(player: Instrument) -> Part { draft.settled_part_for(owner_of_stand(player)) }
 
 fn hand_out(parts: List<Instrument>) {
   @handed = parts
@@ -93,7 +93,7 @@ pub view Rehearsal() {
         "and an empty outline is a note that nobody plays."
       </p>
       <PianoRoll
-        wanted={draft.concert}
+        wanted={draft.settled}
         stands={@stands}
         sounding={playback.position_in([:rehearsal])}
         width={if screen.is_narrow { 370 } else { 850 }}

@@ -126,7 +126,7 @@ view PartLine(player: Instrument) {
   live written = draft.part_for(player)
 
   // The remarks wait for the end of a drag, since a new one would push the staves below it down.
-  live settled = part.written_for(player, draft.settled, draft.spelling)
+  live settled = draft.settled_part_for(player)
 
   <div id="line-{player.name}" class="line voice-{player.name}">
     <Heading name={player.part_name} page={shown(@written)} voice={:wind(player)}/>
