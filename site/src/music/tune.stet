@@ -64,6 +64,8 @@ pub proof fn key_changes_transpose(
   key.keynote_place(tune.key(), tune.octave)
   key.keynote_place(moved.key(), octave)
   prove tune.key().transposed(by) == moved.key()
+
+  // So the signature moves by the same interval as the notes, and their accidentals follow it.
   key.accidentals_follow(tune.key(), tune.pitch_of(note), by)
 }
 
