@@ -28,13 +28,36 @@ pub fn Stand.tones(self) -> List<Tone> {
   })
 }
 
-pub proof fn correct_parts_agree(player: Instrument, concert: Melody, spelling: Spelling) {
-  spec tones =
-    Stand { voice: :wind(player), page: part.written_for(player, concert, spelling).page }.tones()
-  claim tones.size == concert.notes.size
-  claim every i, note in concert.notes {
-    tones[i].height == note.pitch.height() and tones[i].beats == note.beats
+// One voice has the melody's rhythm, and its pitches moved up by `semitones`. The first tone starts
+// at once, and each of the others starts as the one before it ends.
+spec fn follows(tones: [Tone], voice: Voice, concert: Melody, semitones: Int) -> Bool {
+  tones.size == concert.notes.size and every i, note in concert.notes {
+    tones[i].voice == voice
+      and tones[i].height == note.pitch.height() + semitones
+      and tones[i].beats == note.beats
+      and tones[i].start == if i == 0 { 0 } else { tones[i - 1].start + tones[i - 1].beats }
   }
+}
+
+pub proof fn correct_parts_agree(player: Instrument, concert: Melody, spelling: Spelling) {
+  spec page = part.written_for(player, concert, spelling).page
+  claim follows(Stand { voice: :wind(player), page }.tones(), :wind(player), concert, 0)
+}
+
+// A guess is checked against the piano, so that has to have the melody too.
+pub proof fn piano_agrees(concert: Melody) {
+  claim follows(Stand { voice: :piano, page: concert }.tones(), :piano, concert, 0)
+}
+
+// A wrong part keeps time with the others, and is out by just the distance that the page states.
+pub proof fn wrong_parts_keep_time(
+  player: Instrument,
+  owner: Instrument,
+  concert: Melody,
+  spelling: Spelling,
+) {
+  spec stand = Stand { voice: :wind(player), page: part.written_for(owner, concert, spelling).page }
+  claim follows(stand.tones(), :wind(player), concert, part.error(player, owner))
 }
 
 // Equal temperament, with the A above middle C at 440 Hz.
