@@ -2,6 +2,7 @@
 // usual rules of reading takes each note for the one that was meant.
 import ../music/key { Key }
 import ../music/melody { Melody }
+import ../music/pitch
 
 // One sign of a key signature.
 pub data Sign { step: Int, accidental: Int }
@@ -38,12 +39,39 @@ fn needs_reminder(melody: Melody, position: Size) -> Bool {
   last.bar == note.bar - 1 and last.pitch.accidental != note.pitch.accidental
 }
 
+// What a player takes these signs to do to a line or space. A sign applies to its letter in every
+// octave.
+spec fn by_signs(signs: [Sign], step: Int) -> Int {
+  signs.first_where(sign => sign.step.floor_mod(7) == step.floor_mod(7))?.accidental else 0
+}
+
+// There's a sign for each sharp or flat, up to seven. Sharps go up by fifths from F, and flats go
+// down by fifths from B.
+pub proof fn signature_is_in_order(key: Key) {
+  spec signs = signature(key)
+  claim signs.size == min(key.fifths.abs(), 7)
+  claim every i, sign in signs {
+    pitch.letter_at(sign.step).fifths == if key.fifths > 0 { i - 1 } else { 5 - i }
+  }
+}
+
+pub proof fn signature_shows_the_key(key: Key, step: Int) {
+  claim by_signs(signature(key), step) == key.accidental_at(step)
+
+  spec steps = if key.fifths < 0 { flat_steps } else { sharp_steps }
+  prove any at in steps { at.floor_mod(7) == step.floor_mod(7) }
+  prove every sign in signature(key) { sign.accidental == key.accidental_at(sign.step) }
+  prove every at in steps {
+    key.accidental_at(at) == 0 or any sign in signature(key) { sign.step == at }
+  }
+}
+
 // A player sees only what's printed. She goes by the latest accidental on that line in that bar,
-// among the first `count` notes, and by the key signature if there's none.
+// among the first `count` notes, and by the signs of the signature if there's none.
 spec fn as_read(melody: Melody, step: Int, bar: Int, count: Size) -> Int {
   require count <= melody.notes.size
 
-  if count == 0 { return melody.key.accidental_at(step) }
+  if count == 0 { return by_signs(signature(melody.key), step) }
   note = melody.notes[count - 1]
   if note.pitch.step == step and note.bar == bar and printed(melody, count - 1) is some(sign) {
     return sign
@@ -54,7 +82,7 @@ spec fn as_read(melody: Melody, step: Int, bar: Int, count: Size) -> Int {
 
 // This only rules out numbers so large that they overflow.
 spec fn can_be_printed(melody: Melody) -> Bool {
-  every position, note in melody.notes {
+  signature(melody.key) returns _ and every position, note in melody.notes {
     printed(melody, position) returns _ and melody.key.accidental_at(note.pitch.step) returns _
   }
 }
@@ -64,7 +92,11 @@ proof fn reader_keeps_up(melody: Melody, step: Int, bar: Int, count: Size) {
   require can_be_printed(melody) and melody.key.accidental_at(step) returns _
   claim as_read(melody, step, bar, count) == in_force(melody, step, bar, count)
 
-  if count > 0 { reader_keeps_up(melody, step, bar, count - 1) }
+  if count > 0 {
+    reader_keeps_up(melody, step, bar, count - 1)
+  } else {
+    signature_shows_the_key(melody.key, step)
+  }
 }
 
 pub proof fn reads_as_meant(melody: Melody, position: Size) {
