@@ -27,8 +27,9 @@ pub fn printed(melody: Melody, position: Size) -> Int? {
 
 // What a bare note on this line would be, after the first `count` notes.
 fn in_force(melody: Melody, step: Int, bar: Int, count: Size) -> Int {
-  latest = melody.notes[..count].last_where(it => it.pitch.step == step and it.bar == bar)
-  latest?.pitch.accidental else melody.key.accidental_at(step)
+  latest = melody.notes[..count].last_where(it => it.pitch.step == step or it.bar != bar)
+  if latest is some(note) and note.bar == bar { return note.pitch.accidental }
+  melody.key.accidental_at(step)
 }
 
 // A bar line cancels an accidental, but engravers say so in the next bar as a courtesy.
@@ -66,18 +67,18 @@ pub proof fn signature_shows_the_key(key: Key, step: Int) {
   }
 }
 
-// A player sees only what's printed. She goes by the latest accidental on that line in that bar,
-// among the first `count` notes, and by the signs of the signature if there's none.
-spec fn as_read(melody: Melody, step: Int, bar: Int, count: Size) -> Int {
-  require count <= melody.notes.size
+// A player sees only what's printed. From the note at `position`, she looks back for an accidental
+// on this line. If she comes to a bar line first, she goes by the signs of the signature.
+spec fn as_read(melody: Melody, step: Int, position: Size) -> Int {
+  require position < melody.notes.size
 
-  if count == 0 { return by_signs(signature(melody.key), step) }
-  note = melody.notes[count - 1]
-  if note.pitch.step == step and note.bar == bar and printed(melody, count - 1) is some(sign) {
-    return sign
+  note = melody.notes[position]
+  if note.pitch.step == step and printed(melody, position) is some(sign) { return sign }
+  if position == 0 or melody.notes[position - 1].bar != note.bar {
+    return by_signs(signature(melody.key), step)
   }
 
-  as_read(melody, step, bar, count - 1)
+  as_read(melody, step, position - 1)
 }
 
 // This only rules out numbers so large that they overflow.
@@ -87,23 +88,21 @@ spec fn can_be_printed(melody: Melody) -> Bool {
   }
 }
 
-proof fn reader_keeps_up(melody: Melody, step: Int, bar: Int, count: Size) {
-  require count <= melody.notes.size
+proof fn reader_keeps_up(melody: Melody, step: Int, position: Size) {
+  require position < melody.notes.size
   require can_be_printed(melody) and melody.key.accidental_at(step) returns _
-  claim as_read(melody, step, bar, count) == in_force(melody, step, bar, count)
+  claim as_read(melody, step, position)
+    == in_force(melody, step, melody.notes[position].bar, position + 1)
 
-  if count > 0 {
-    reader_keeps_up(melody, step, bar, count - 1)
-  } else {
-    signature_shows_the_key(melody.key, step)
-  }
+  signature_shows_the_key(melody.key, step)
+  if position > 0 { reader_keeps_up(melody, step, position - 1) }
 }
 
 pub proof fn reads_as_meant(melody: Melody, position: Size) {
   require position < melody.notes.size and can_be_printed(melody)
 
   spec note = melody.notes[position]
-  claim as_read(melody, note.pitch.step, note.bar, position + 1) == note.pitch.accidental
+  claim as_read(melody, note.pitch.step, position) == note.pitch.accidental
 
-  reader_keeps_up(melody, note.pitch.step, note.bar, position + 1)
+  reader_keeps_up(melody, note.pitch.step, position)
 }

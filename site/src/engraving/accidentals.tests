@@ -38,3 +38,9 @@ test "the next bar gets one reminder, and later bars get none" {
   expect signs(0, "G#4 | G4 G4") == "1 0 ."
   expect signs(0, "G#4 | A4 | G4") == "1 . ."
 }
+
+test "a bar line cancels an accidental even if the bars are numbered out of order" {
+  var melody = melody_of(0, "G#4 | A4 | G#4")
+  melody.notes[2].bar = 0
+  expect printed(melody, 2) == 1
+}
