@@ -57,6 +57,9 @@ pub fn Instrument.strays(self, page: Melody) -> List<Stray> {
       or any stray in result { stray.position == position }
   }
 
+  // No note is named twice, and they're named in order.
+  claim every i in 1..result.size { result[i - 1].position < result[i].position }
+
   var strays = List<Stray>()
   for position, note in page.notes {
     height = note.pitch.height()

@@ -18,6 +18,8 @@ pub fn Key.accidental_at(self, step: Int) -> Int {
 }
 
 pub fn Key.keynote(self, octave: Int) -> Pitch {
+  claim result.octave() == octave
+
   // A fifth is four letters.
   step = 7 * octave + (4 * (@fifths + @mode.keynote_fifths)).floor_mod(7)
   Pitch { step, accidental: @accidental_at(step) }
@@ -29,7 +31,29 @@ pub proof fn keynote_place(key: Key, octave: Int) {
   claim 7 * (keynote.height() - 12) - 12 * keynote.step == key.fifths + key.mode.keynote_fifths
 }
 
+// From the keynote up, the signature gives a major scale or a natural minor one.
+pub proof fn signature_gives_the_scale(key: Key, octave: Int, step: Int) {
+  spec keynote = key.keynote(octave)
+  spec scale = if key.mode == :major { [0, 2, 4, 5, 7, 9, 11] } else { [0, 2, 3, 5, 7, 8, 10] }
+  spec note = Pitch { step, accidental: key.accidental_at(step) }
+  claim if 0 <= step - keynote.step < 7 {
+    note.height() - keynote.height() == scale[step - keynote.step]
+  }
+}
+
 pub fn Key.transposed(self, by: Interval) -> Key { Key { ..self, fifths: @fifths + by.fifths() } }
+
+// A key is named for the note that its keynote moves to, and stays major or minor.
+pub proof fn keynote_follows(key: Key, by: Interval, octave: Int) {
+  spec moved = key.keynote(octave).transposed(by)
+  spec named = key.transposed(by).keynote(octave)
+  claim named.letter() == moved.letter() and named.accidental == moved.accidental
+  claim key.transposed(by).mode == key.mode
+
+  // Both notes are equally far round the circle of fifths, and so they have the same name.
+  keynote_place(key, octave)
+  if key.transposed(by) returns new_key { keynote_place(new_key, octave) }
+}
 
 // A signature moves with its notes. So a note needs an accidental in the new key exactly when it
 // needed one in the old key, and it's raised or lowered by as much.

@@ -26,6 +26,7 @@ pub fn transpose(concert: Melody, by: Interval, spelling: Spelling) -> Part {
   claim (result.equivalents is not none) == (strict_key.fifths.abs() > 6)
   claim if result.equivalents is some(keys) {
     keys.strict == strict_key
+      and keys.simpler.mode == concert.key.mode
       and keys.simpler.fifths.abs() <= 6
       and (keys.strict.fifths - keys.simpler.fifths) % 12 == 0
       and result.page.key == if spelling == :strict { keys.strict } else { keys.simpler }
@@ -42,6 +43,34 @@ pub fn transpose(concert: Melody, by: Interval, spelling: Spelling) -> Part {
 
 pub fn written_for(player: Instrument, concert: Melody, spelling: Spelling) -> Part {
   transpose(concert, player.transposition(), spelling)
+}
+
+// What the claims on `transpose` come to for each player. A part is written a second, a fifth or a
+// sixth higher, unless it's respelled, and it's announced just when that leads to a hard key.
+pub proof fn written_by_interval(player: Instrument, concert: Melody, spelling: Spelling) {
+  spec letters = match player {
+    :flute => 0
+    :clarinet => 1
+    :horn => 4
+    :saxophone => 5
+  }
+
+  spec sharps = match player {
+    :flute => 0
+    :clarinet => 2
+    :horn => 1
+    :saxophone => 3
+  }
+
+  spec written = written_for(player, concert, spelling)
+  spec is_hard = (concert.key.fifths + sharps).abs() >= 7
+  claim written.page == concert.transposed(written.interval)
+  claim (written.equivalents is not none) == is_hard
+  claim if is_hard and spelling == :simpler {
+    written.page.key.fifths.abs() < 7
+  } else {
+    written.interval.steps == letters and written.page.key.fifths == concert.key.fifths + sharps
+  }
 }
 
 pub fn Part.transposed_back(self) -> Melody { @page.transposed(@interval.reversed()) }

@@ -28,6 +28,18 @@ pub fn Pitch.octave(self) -> Int { @step.floor_div(7) }
 // What the ear gets, as a MIDI number. Middle C is 60, and each semitone adds one.
 pub fn Pitch.height(self) -> Int { 12 * (@octave() + 1) + @letter().semitones + @accidental }
 
+// The other claims all measure by `height`, so this ties it to a piano. The white keys are a tone
+// apart, except from E to F and from B to C, and each sharp is one key higher.
+pub proof fn heights_match_a_piano(step: Int, accidental: Int) {
+  require step < Int.max_value()
+
+  spec white = Pitch { step, accidental: 0 }
+  spec next_white = Pitch { step: step + 1, accidental: 0 }
+  claim Pitch(:c, 4).height() == 60
+  claim next_white.height() - white.height() == if white.letter() is :e | :b { 1 } else { 2 }
+  claim Pitch { step, accidental }.height() == white.height() + accidental
+}
+
 // The interval chooses the letter first, and the accidental makes up the distance that's left.
 pub fn Pitch.transposed(self, by: Interval) -> Pitch {
   claim result.step == @step + by.steps

@@ -41,6 +41,13 @@ pub fn Tune.pitch_of(self, note: ScaleNote) -> Pitch {
 
 // The tune at the pitch that's heard.
 pub fn Tune.melody(self) -> Melody {
+  claim result.key == Key { fifths: @signature, mode: @mode }
+    and result.beats_per_bar == @beats_per_bar
+  claim result.notes.size == @notes.size
+  claim every i, note in @notes {
+    result.notes[i] == Note { pitch: @pitch_of(note), beats: note.beats, bar: note.bar }
+  }
+
   notes = @notes.map(note => Note { pitch: @pitch_of(note), beats: note.beats, bar: note.bar })
   Melody { key: @key(), beats_per_bar: @beats_per_bar, notes }
 }
