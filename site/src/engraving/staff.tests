@@ -1,0 +1,60 @@
+import test_tabs { BrowserTab, open_tab }
+import ../sight_reading { sight_read, written_out }
+import ../sound/listening { QuietSpeaker }
+import ../sound/synthesizer { Speaker }
+
+with test_tabs, Speaker = QuietSpeaker {}
+
+// Opens the page once on a desktop, and once on a phone.
+fn open_page() -> BrowserTab {
+  tab = open_tab("/")
+  tab.set_reduced_motion(true)
+  tab.resize(each(1280, 390), 800)
+  tab
+}
+
+fn played(tab: BrowserTab, within: Str) -> Text { written_out(sight_read(tab, within)) }
+
+test "a player reads each song as it's meant, with its bar lines in the right places" {
+  tab = open_page()
+  expect played(tab, "#line-concert") == "D4 E4 F4 G4 | A4 F4 A4- | G♯4 E4 G♯4- | G4 E♭4 G4-"
+  for (title, notes) in [
+    ("Für Elise", "E5 D♯5 | E5 D♯5 E5 | B4 D5 C5 | A4--"),
+    ("Beautiful Dreamer", "E♭5 D5 E♭5 | B♭4- G4 | F4 E4 F4 | C5--"),
+    ("Frère Jacques", "F4 G4 A4 F4 | F4 G4 A4 F4 | A4 B♭4 C5-"),
+    ("Twinkle, Twinkle, Little Star", "C4 C4 G4 G4 | A4 A4 G4-"),
+  ] {
+    tab.type("Start from", title)
+    expect played(tab, "#line-concert") == notes
+  }
+}
+
+test "a player counts the ledger lines, far below the staff and far above it" {
+  tab = open_page()
+  tab.click("Octave down")
+  expect played(tab, "#line-clarinet") == "E3 F♯3 G3 A3 | B3 G3 B3- | A♯3 F♯3 A♯3- | A3 F3 A3-"
+  for _ in 0..2 { tab.click("Octave up") }
+  expect played(tab, "#line-saxophone")
+    == "B5 C♯6 D6 E6 | (F♯6) D6 (F♯6)- | E♯6 C♯6 E♯6- | E6 C6 E6-"
+}
+
+test "a player reads double flats, and double sharps even in a signature" {
+  tab = open_page()
+  tab.click("A♭ minor")
+  expect played(tab, "#line-concert")
+    == "A♭4 B♭4 C♭5 D♭5 | E♭5 C♭5 E♭5- | D5 B♭4 D5- | D♭5 B♭♭4 D♭5-"
+  tab.click("Octave down")
+  tab.click("A♯ minor")
+  tab.click("Respell a part if it has a simpler key")
+  expect played(tab, "#line-saxophone")
+    == "F♯♯4 G♯♯4 A♯4 B♯4 | C♯♯5 A♯4 C♯♯5- | B♯♯4 G♯♯4 B♯♯4- | B♯4 G♯4 B♯4-"
+}
+
+test "a player reads a triple sharp" {
+  tab = open_page()
+  tab.click("A♯ minor")
+  tab.click("Respell a part if it has a simpler key")
+  tab.press_in("Your tune, note 2", "enter")
+  tab.click("B♯♯")
+  expect played(tab, "#line-saxophone").starts_with("F♯♯5 G♯♯♯5 A♯5 B♯5 |")
+}
