@@ -124,7 +124,12 @@ pub fn sight_read(tab: BrowserTab, within: Str) -> List<ReadNote> {
     step = count_to(head, ledgers)
     bar = bar_lines.count(line => line.x < head.x)
     own = signs.filter(sign => (if i == 0 { meter_x } else { heads[i - 1].x }) < sign.x < head.x)
-    expect own.all(sign => sign.step == step)
+
+    // A sign is level with its note, on the same side of any bar line, and clear of the note before.
+    for sign in own {
+      expect sign.step == step and bar_lines.count(line => line.x < sign.x) == bar
+      expect not heads.any(other => other.is_across(sign.x))
+    }
 
     in_force = notes.last_where(it => it.step == step and it.bar == bar)?.accidental
       else signature.filter(sign => sign.step % 7 == step % 7).sum(sign => sign.semitones)

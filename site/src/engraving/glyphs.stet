@@ -44,14 +44,19 @@ fn glyphs_for(accidental: Int) -> List<Glyph> {
   List.filled(accidental / 2, Glyph.double_sharp) + List.filled(accidental % 2, Glyph.sharp)
 }
 
-// `x` is the middle of its last glyph.
+// A narrow staff has room for just one glyph between two notes, so a pair is squeezed to fit that.
+const widest_accidental = Glyph.double_sharp.width
+
+// `x` is its middle.
 pub view Accidental(accidental: Int, x: Int, y: Int) {
   live glyphs = glyphs_for(accidental)
+  live width = @glyphs.sum(it => it.width)
+  live squeeze = F64(min(@width, widest_accidental)) / F64(@width)
 
   <g class="accidental" transform="translate({x} {y})">
     for i, glyph in @glyphs key i {
-      left = @glyphs[..i].sum(it => it.width)
-      <path data-glyph={glyph.name} d={glyph.outline} transform="translate({-left} 0)"/>
+      middle = F64(@width - glyph.width) / 2.0 - F64(@glyphs[..i].sum(it => it.width))
+      <path data-glyph={glyph.name} d={glyph.outline} transform="scale({@squeeze} 1) translate({middle} 0)"/>
     }
   </g>
 }

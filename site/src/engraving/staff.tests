@@ -58,3 +58,11 @@ test "a player reads a triple sharp" {
   tab.click("B♯♯")
   expect played(tab, "#line-saxophone").starts_with("F♯♯5 G♯♯♯5 A♯5 B♯5 |")
 }
+
+test "a double flat at the start of a bar stays on its own side of the bar line" {
+  tab = open_page()
+  tab.click("A♭ minor")
+  tab.press_in("Your tune, note 5", "enter")
+  tab.click("E♭♭")
+  expect played(tab, "#line-concert").starts_with("A♭4 B♭4 C♭5 D♭5 | E♭♭5 C♭5 E♭5- |")
+}
