@@ -66,3 +66,12 @@ test "a double flat at the start of a bar stays on its own side of the bar line"
   tab.click("E♭♭")
   expect played(tab, "#line-concert").starts_with("A♭4 B♭4 C♭5 D♭5 | E♭♭5 C♭5 E♭5- |")
 }
+
+test "a player reads each of the opening's staves" {
+  tab = open_page()
+  tab.click("Hear all four at once")
+  expect played(tab, ".melody-card") == "C4 C4 G4 G4 | A4 A4 G4-"
+  expect played(tab, "#opening button.voice-clarinet") == "D4 D4 A4 A4 | B4 B4 A4-"
+  expect played(tab, "#opening button.voice-horn") == "G4 G4 D5 D5 | E5 E5 D5-"
+  expect played(tab, "#opening button.voice-saxophone") == "A4 A4 E5 E5 | F♯5 F♯5 E5-"
+}

@@ -1,0 +1,262 @@
+// Makes up a tune, a guess and a rehearsal, and then plays every staff on the page from its
+// drawing. The rules are worked out afresh here, with none of the page's arithmetic.
+import test_tabs { BrowserTab, browser_only, css, open_tab }
+import ./music/instrument { Instrument }
+import ./music/interval { Semitones }
+import ./music/songbook { Song }
+import ./sight_reading { ReadNote, sight_read }
+import ./sound/listening { QuietSpeaker, last_heard }
+import ./sound/synthesizer { Speaker }
+
+with test_tabs, Speaker = QuietSpeaker {}
+
+// How far up a part is written, how many sharps that adds, and the written limits as MIDI numbers.
+data Facts { letters: Int, semitones: Int, sharps: Int, lowest: Int, highest: Int }
+
+table facts_of(player: Instrument) -> Facts {
+  :flute     => Facts { letters: 0, semitones: 0, sharps: 0, lowest: 60, highest: 96 }
+  :clarinet  => Facts { letters: 1, semitones: 2, sharps: 2, lowest: 52, highest: 91 }
+  :horn      => Facts { letters: 4, semitones: 7, sharps: 1, lowest: 54, highest: 84 }
+  :saxophone => Facts { letters: 5, semitones: 9, sharps: 3, lowest: 58, highest: 89 }
+}
+
+type Sharps = Int where -7 <= it <= 7
+type Nudge = Int where -1 <= it <= 1
+type Leap = Int where -4 <= it <= 4
+data Change { note: Size, steps: Leap, inflection: Nudge }
+type Changes = List<Change> where it.size <= 3
+
+data Visit {
+  is_on_phone: Bool = false,
+  song: Song,
+  sharps: Sharps,
+  octaves: Nudge = 0,
+  changes: Changes = [],
+  is_strict: Bool = false,
+  player: Instrument,
+  guess: Semitones,
+  owner: Instrument,
+}
+
+fn times(count: Int, step: fn()) {
+  for _ in 0..count.abs() { step() }
+}
+
+fn carry_out(visit: Visit) -> BrowserTab {
+  tab = open_tab("/")
+  tab.set_reduced_motion(true)
+  if visit.is_on_phone { tab.resize(390, 800) }
+  tab.type("Start from", visit.song.title)
+  tab.click(css(".spiral button:nth-of-type({visit.sharps + 8})"))
+  times(visit.octaves, () => tab.click(if visit.octaves < 0 { "Octave down" } else { "Octave up" }))
+  for change in visit.changes {
+    tab.focus(css("#tune-{change.note % visit.song.tune().notes.size}"))
+    tab.press("enter")
+    times(change.steps, () => tab.press(if change.steps < 0 { "down" } else { "up" }))
+    tab.click(css("#editor .segmented button:nth-child({change.inflection + 2})"))
+  }
+
+  if visit.is_strict { tab.click("Respell a part if it has a simpler key") }
+  tab.click(css("#guess [role=tab]", text: visit.player.title))
+  times(visit.guess, () => tab.press_in("Your guess", if visit.guess < 0 { "down" } else { "up" }))
+  tab.type("The part on the {visit.player.name}’s stand", "{visit.owner.title} part")
+  tab
+}
+
+// The names below a staff have to be those of the notes that are read from it.
+fn read(tab: BrowserTab, within: Str) -> List<ReadNote> {
+  notes = sight_read(tab, within)
+  expect tab.texts(css("{within} .name")) == notes.map(note => note.name())
+  notes
+}
+
+fn moved(notes: [ReadNote], letters: Int, semitones: Int) -> List<(Int, Int, Int, Int)> {
+  notes.map(note => (note.step + letters, note.height() + semitones, note.beats, note.bar))
+}
+
+fn as_drawn(notes: [ReadNote]) -> List<(Int, Int, Int, Int)> { moved(notes, 0, 0) }
+
+// What a player sounds from these notes.
+fn sounded(player: Instrument, notes: [ReadNote]) -> List<Int> {
+  notes.map(note => note.height() - facts_of(player).semitones)
+}
+
+fn is_hard(visit: Visit, owner: Instrument) -> Bool {
+  (visit.sharps + facts_of(owner).sharps).abs() >= 7
+}
+
+// A respelled part is written one letter higher if it had too many sharps, or else one lower.
+fn part_of(concert: [ReadNote], owner: Instrument, visit: Visit) -> List<(Int, Int, Int, Int)> {
+  respelling = if visit.is_strict or not is_hard(visit, owner) {
+    0
+  } else if visit.sharps > 0 {
+    1
+  } else {
+    -1
+  }
+
+  moved(concert, facts_of(owner).letters + respelling, facts_of(owner).semitones)
+}
+
+fn expect_rings(player: Instrument, notes: [ReadNote]) {
+  facts = facts_of(player)
+  expect notes.map(note => note.is_ringed)
+    == notes.map(note => note.height() < facts.lowest or note.height() > facts.highest)
+}
+
+// Reads "Too low for the flute: B3 (notes 1 and 3). …" as ["low 1 B3", "low 3 B3"].
+fn named_in(warning: Str) -> List<Text> {
+  (sentence, _) = warning.cut('.')
+  var named = List<Text>(), name = ""
+  words = sentence.replace(",", "").replace(")", "").words().list().map(word => "{word}")
+  for i, word in words {
+    if word.starts_with("(") { name = words[i - 1] }
+    if word.to_int() is some(number) { named.push("{words[1]} {number} {name}") }
+  }
+
+  named
+}
+
+fn expect_warnings(tab: BrowserTab, within: Str, player: Instrument, notes: [ReadNote]) {
+  var past_limits = List<Text>()
+  for i, note in notes {
+    if note.height() < facts_of(player).lowest {
+      past_limits.push("low {i + 1} {note.full_name()}")
+    }
+
+    if note.height() > facts_of(player).highest {
+      past_limits.push("high {i + 1} {note.full_name()}")
+    }
+  }
+
+  warnings = tab.texts(css("{within} .range-warning", showing: "for the {player.name}:"))
+  expect warnings.flat_map(warning => named_in(warning)).sorted() == past_limits.sorted()
+}
+
+// A phone has the tune on two lines of two bars each.
+fn read_editor(tab: BrowserTab) -> List<ReadNote> {
+  if tab.count(css("#editor .staff")) == 1 { return read(tab, "#editor") }
+  read(tab, "#editor .handled:has(+ .handled)")
+    + read(tab, "#editor .handled + .handled").map(note => ReadNote { ..note, bar: note.bar + 2 })
+}
+
+fn check_score(tab: BrowserTab, concert: [ReadNote], visit: Visit) {
+  expect read(tab, "#line-concert") == concert
+  tab.click("Hear all four parts")
+  for player in Instrument.all {
+    line = "#line-{player.name}"
+    notes = read(tab, line)
+    expect as_drawn(notes) == part_of(concert, player, visit)
+    expect last_heard(:wind(player)) == concert.map(note => note.height())
+    expect tab.count(css("{line} .announcement")) == if is_hard(visit, player) { 1 } else { 0 }
+    expect_rings(player, notes)
+    expect_warnings(tab, line, player, notes)
+  }
+
+  // A wrong part is held to the limits of whoever has it, even past the bar that her stand shows.
+  wrong_part = read(tab, "#line-{visit.owner.name}")
+  expect_warnings(tab, "#rehearsal", visit.player, wrong_part)
+
+  tab.click("Transposed back")
+  for player in Instrument.all { expect read(tab, "#line-{player.name}") == concert }
+}
+
+fn check_guess(tab: BrowserTab, concert: [ReadNote], visit: Visit) {
+  notes = read(tab, "#guess")
+  expect as_drawn(notes) == moved(concert, notes[0].step - concert[0].step, visit.guess)
+  expect_rings(visit.player, notes)
+  expect_warnings(tab, "#guess", visit.player, notes)
+
+  tab.click("Check by ear")
+  expect last_heard(:piano) == concert.map(note => note.height())
+  expect last_heard(:wind(visit.player)) == sounded(visit.player, notes)
+  is_right = visit.guess == facts_of(visit.player).semitones
+  expect tab.has_text(css("#guess [role=status]"), "That’s the part.") == is_right
+}
+
+fn check_stands(tab: BrowserTab, concert: [ReadNote], visit: Visit) {
+  tab.click("Hear the rehearsal")
+  for player in Instrument.all {
+    owner = if player == visit.player { visit.owner } else { player }
+    stand = "#stand-{player.name}"
+    notes = read(tab, stand)
+    expect as_drawn(notes) == part_of(concert.filter(note => note.bar == 0), owner, visit)
+    expect tab.count(css("{stand} .announcement")) == if is_hard(visit, owner) { 1 } else { 0 }
+    expect_rings(player, notes)
+
+    error = facts_of(owner).semitones - facts_of(player).semitones
+    expect last_heard(:wind(player)) == concert.map(note => note.height() + error)
+  }
+}
+
+fn check_every_staff(visit: Visit) {
+  tab = carry_out(visit)
+  concert = read_editor(tab)
+  expect concert.size == visit.song.tune().notes.size
+  check_guess(tab, concert, visit)
+  check_stands(tab, concert, visit)
+  check_score(tab, concert, visit)
+}
+
+test "the highest and sharpest tune, spelled strictly, on a phone" {
+  set_time_limit(120s)
+  check_every_staff(Visit {
+    is_on_phone: true,
+    song: :mountain_king,
+    sharps: 7,
+    octaves: 1,
+    changes: [1, 3, 4].map(note => Change { note, steps: 4, inflection: 1 }),
+    is_strict: true,
+    player: :horn,
+    guess: 11,
+    owner: :saxophone,
+  })
+}
+
+test "the lowest and flattest tune, on a phone's most crowded line" {
+  set_time_limit(120s)
+  check_every_staff(Visit {
+    is_on_phone: true,
+    song: :frere_jacques,
+    sharps: -7,
+    octaves: -1,
+    changes: [1, 3, 4].map(note => Change { note, steps: -4, inflection: -1 }),
+    player: :saxophone,
+    guess: -11,
+    owner: :flute,
+  })
+}
+
+test "a tune with an upbeat, where two parts are respelled and the guess is right" {
+  set_time_limit(120s)
+  check_every_staff(Visit {
+    song: :fur_elise,
+    sharps: 5,
+    player: :horn,
+    guess: 7,
+    owner: :clarinet,
+  })
+}
+
+test "a tune that leaves a range at both ends" {
+  set_time_limit(120s)
+  check_every_staff(Visit {
+    song: :beautiful_dreamer,
+    sharps: 0,
+    changes: [
+      Change { note: 0, steps: 4, inflection: 1 },
+      Change { note: 0, steps: 4, inflection: 0 },
+      Change { note: 7, steps: -4, inflection: -1 },
+    ],
+    player: :horn,
+    guess: 0,
+    owner: :flute,
+  })
+}
+
+// Its 200 runs take about ten minutes on four cores, so it waits for `stet test --browser`.
+test "any tune, guess and rehearsal" (visit: Visit) {
+  browser_only()
+  set_time_limit(120s)
+  check_every_staff(visit)
+}
