@@ -1,0 +1,88 @@
+"""Serves the built site on the loopback address, and opens it in a Chromium of its own."""
+import contextlib
+import functools
+import http.server
+import json
+import os
+import shutil
+import subprocess
+import tempfile
+import threading
+
+
+class QuietHandler(http.server.SimpleHTTPRequestHandler):
+    def log_message(self, *_):
+        pass
+
+
+class Browser:
+    """Speaks the DevTools protocol, in which each message is JSON that ends with a zero byte."""
+
+    def __init__(self, process, address):
+        self.process, self.address = process, address
+        self.unread, self.last_id = b"", 0
+
+    def receive(self):
+        while b"\0" not in self.unread:
+            more = self.process.stdout.read1(1 << 20)
+            if not more:
+                raise RuntimeError("Chromium has stopped")
+            self.unread += more
+        message, self.unread = self.unread.split(b"\0", 1)
+        return json.loads(message)
+
+    def call(self, method, session=None, **params):
+        self.last_id += 1
+        request = {"id": self.last_id, "method": method, "params": params}
+        if session:
+            request["sessionId"] = session
+        self.process.stdin.write(json.dumps(request).encode() + b"\0")
+        self.process.stdin.flush()
+        while (reply := self.receive()).get("id") != self.last_id:
+            pass
+        if "error" in reply or "exceptionDetails" in reply["result"]:
+            raise RuntimeError(f"{method} failed: {reply}")
+        return reply["result"]
+
+    def evaluate_in_new_page(self, preamble, expression):
+        """Runs `preamble` before the page's own script, and then awaits `expression`."""
+        target = self.call("Target.createTarget", url="about:blank")["targetId"]
+        session = self.call("Target.attachToTarget", targetId=target, flatten=True)["sessionId"]
+        self.call("Page.enable", session)
+        self.call("Page.addScriptToEvaluateOnNewDocument", session, source=preamble)
+        self.call("Page.navigate", session, url=self.address)
+        answer = self.call(
+            "Runtime.evaluate", session, expression=expression, awaitPromise=True, returnByValue=True
+        )
+        self.call("Target.closeTarget", targetId=target)
+        return answer["result"]["value"]
+
+
+@contextlib.contextmanager
+def browser_for(site):
+    # Chromium is found in the same places as for a page test, and has its sandbox when they do.
+    names = [os.environ.get("CHROME"), os.environ.get("CHROME_PATH")]
+    names += ["chromium", "chromium-browser", "google-chrome", "chrome-headless-shell"]
+    program = next(filter(None, map(shutil.which, filter(None, names))), None)
+    if program is None:
+        raise RuntimeError("Chromium isn't on PATH, or named by CHROME_PATH")
+    flags = ["--headless", "--remote-debugging-pipe", "--disable-background-networking"]
+    if os.environ.get("STET_NO_BROWSER_SANDBOX") == "1":
+        flags.append("--no-sandbox")
+
+    handler = functools.partial(QuietHandler, directory=site)
+    with (
+        http.server.ThreadingHTTPServer(("127.0.0.1", 0), handler) as server,
+        tempfile.TemporaryDirectory(ignore_cleanup_errors=True) as profile,
+    ):
+        threading.Thread(target=server.serve_forever, daemon=True).start()
+
+        # Chromium reads from descriptor 3 and writes to 4, and quits when they're closed.
+        launcher = ["sh", "-c", 'exec "$@" 3<&0 4>&1 </dev/null >/dev/null 2>&1', "sh"]
+        command = launcher + [program, *flags, f"--user-data-dir={profile}"]
+        with subprocess.Popen(command, stdin=subprocess.PIPE, stdout=subprocess.PIPE) as process:
+            try:
+                yield Browser(process, f"http://127.0.0.1:{server.server_port}/")
+            finally:
+                process.terminate()
+                server.shutdown()

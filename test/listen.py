@@ -1,0 +1,76 @@
+#!/usr/bin/env python3
+"""Presses the built page's buttons, records what reaches the loudspeakers, and takes it down by ear.
+
+The page tests stop at the tones that the synthesizer is asked for. This goes on to the sound.
+"""
+import json
+import os
+import pathlib
+import sys
+
+sys.dont_write_bytecode = True
+
+from chromium import browser_for
+from ear import BEAT, Recording
+
+RECORDER = pathlib.Path(__file__).with_name("recorder.js").read_text()
+
+# MIDI numbers, with a word for each beat. Each ends with a rest, to show that the sound stops.
+MOUNTAIN_KING = "62 64 65 67 69 65 69 - 68 64 68 - 67 63 67 - ."
+TWINKLE = "60 60 67 67 69 69 67 - ."
+
+# Each case has the buttons to press, and what should be heard. A button that's paired with a number
+# is pressed after that many beats, and the others are pressed at the start.
+CASES = [
+    (["Hear your tune"], MOUNTAIN_KING),
+    (["Hear Flute"], MOUNTAIN_KING),
+    (["Hear Clarinet in B♭"], MOUNTAIN_KING),
+    (["Hear Horn in F"], MOUNTAIN_KING),
+    (["Hear Alto Saxophone in E♭"], MOUNTAIN_KING),
+    (["Hear all four at once"], TWINKLE),
+    # A low part, and a high one that's out of range and still has to be played.
+    (["Octave down", "Hear Horn in F"], "50 52 53 55 57 53 57 - 56 52 56 - 55 51 55 - ."),
+    (["Octave up", "B minor", "Hear Flute"], "83 85 86 88 90 86 90 - 89 85 89 - 88 84 88 - ."),
+    # Each of the four has a pitch of its own here, so none can go missing from the mix.
+    (["Hear them together"], "63+65+70+72 - - ."),
+    # The clarinet has the flute's part.
+    (
+        ["“We copied the flute part for our clarinetist.”"],
+        "60+62 62+64 63+65 65+67 67+69 63+65 67+69 - 66+68 62+64 66+68 - 65+67 61+63 65+67 - .",
+    ),
+    # A second press stops a tune, and another button takes over from it.
+    (["Hear Flute", (2, "Hear Flute")], "62 64 . . ."),
+    (["Hear Flute", (2, "Move the melody to the horn")], "62 64 " + TWINKLE),
+]
+
+
+def complaints(browser, buttons, wanted):
+    presses = [(0, it) if isinstance(it, str) else (it[0] * BEAT, it[1]) for it in buttons]
+    seconds = len(wanted.split()) * BEAT + 0.2
+    call = f"record({json.dumps(presses)}, {seconds})"
+    recording = Recording(**browser.evaluate_in_new_page(RECORDER, call))
+
+    start = recording.first_sound()
+    if start is None:
+        yield "it's silent"
+        return
+    if start > 0.1:
+        yield f"it starts {start:.2f} s after the press"
+    if not all(0.05 < peak < 1 for peak in recording.peaks):
+        yield f"one side is too quiet, or clips: the peaks are {recording.peaks}"
+    if (heard := recording.dictation(start)) != wanted:
+        yield f"heard  {heard}\n  wanted {wanted}"
+
+
+def main():
+    failed = 0
+    with browser_for(os.environ["SITE"]) as browser:
+        for buttons, wanted in CASES:
+            if found := list(complaints(browser, buttons, wanted)):
+                failed += 1
+                print(buttons, *found, sep="\n  ")
+    print(f"{len(CASES) - failed} of {len(CASES)} recordings sound right.")
+    return 1 if failed else 0
+
+
+sys.exit(main())

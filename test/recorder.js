@@ -1,0 +1,80 @@
+// Loaded before the page, this gives it an AudioContext whose output is kept and not played. The
+// page's timers follow the recording's clock, so a busy machine records the same as an idle one.
+{
+  const rate = 22050
+  const sliceFrames = 256
+  let context, frames
+  let isAwake = false
+
+  // As after a finger's first touch, it makes no sound until the page has woken it.
+  window.AudioContext = class extends OfflineAudioContext {
+    constructor() {
+      super(2, frames, rate)
+      context = this
+    }
+    get state() { return isAwake ? "running" : "suspended" }
+    async resume() { isAwake = true }
+  }
+
+  const nextFrame = () => new Promise(requestAnimationFrame)
+  const timers = new Map()
+  let now = 0, lastTimer = 1e6
+
+  function takeOverClock() {
+    const start = performance.now()
+    performance.now = () => start + now
+    window.clearTimeout = id => timers.delete(id)
+    window.setTimeout = (run, delay = 0) => {
+      timers.set(++lastTimer, { due: now + delay, run })
+      return lastTimer
+    }
+  }
+
+  // Each timer sees the time that it asked for, so that a chain of them doesn't drift.
+  async function runTimersUntil(time) {
+    for (;;) {
+      const [id, timer] = [...timers].sort((a, b) => a[1].due - b[1].due)[0] ?? []
+      if (!timer || timer.due > time) break
+      timers.delete(id)
+      now = timer.due
+      timer.run()
+      await nextFrame()
+    }
+    now = time
+  }
+
+  async function press(label) {
+    const found = [...document.querySelectorAll("button")]
+      .filter(button => (button.ariaLabel ?? button.textContent.trim()) == label)
+    if (found.length != 1) throw new Error(`${found.length} buttons are called ${label}`)
+    found[0].click()
+    await nextFrame()
+    await nextFrame()
+  }
+
+  // Presses each button at its time, in seconds, and gives the samples for the two ears.
+  window.record = async (presses, seconds) => {
+    frames = Math.round(seconds * rate)
+    while (!document.querySelector("main")) await nextFrame()
+    takeOverClock()
+    async function catchUp(time) {
+      await runTimersUntil(1000 * time)
+      while (presses.length > 0 && presses[0][0] <= time) await press(presses.shift()[1])
+    }
+
+    await catchUp(0)
+    if (!context) throw new Error("the page made no AudioContext")
+    let problem
+    for (let frame = sliceFrames; frame < frames; frame += sliceFrames) {
+      context.suspend(frame / rate)
+        .then(() => catchUp(frame / rate))
+        .catch(error => problem ??= error)
+        .then(() => OfflineAudioContext.prototype.resume.call(context))
+    }
+
+    const sound = await context.startRendering()
+    if (problem) throw problem
+    const ear = channel => Array.from(sound.getChannelData(channel), sample => isAwake ? sample : 0)
+    return { rate, left: ear(0), right: ear(1) }
+  }
+}
