@@ -12,6 +12,9 @@ import ./sound/synthesizer { Speaker, Synthesizer }
 
 with Speaker = Synthesizer {}
 
+// Whatever is playing is silenced before anything else starts, so no clash is an accident.
+claim before Synthesizer.play(_, _) { Synthesizer.silence called }
+
 fn press_key(event: KeyEvent) {
   keys = shortcuts.keys_of(event) else return
   match keys {

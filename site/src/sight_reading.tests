@@ -98,7 +98,8 @@ fn open_sheet(tab: BrowserTab, within: Str) -> Sheet {
   sheet = Sheet { tab, within, top: lines[0], step_size: (lines[1].y - lines[0].y) / 2.0 }
   expect sheet.shapes(five_lines).map(line => step_at(line.y)) == [38, 36, 34, 32, 30]
 
-  // The clef says that the lines are a treble staff's, and is centered on them when it curls round G.
+  // The clef says that the lines are a treble staff's, and is centered on them when it curls round
+  // G.
   expect sheet.shapes(".staff > g:not([class])").map(clef => step_at(clef.y)) == [34]
   sheet
 }
@@ -125,7 +126,8 @@ pub fn sight_read(tab: BrowserTab, within: Str) -> List<ReadNote> {
     bar = bar_lines.count(line => line.x < head.x)
     own = signs.filter(sign => (if i == 0 { meter_x } else { heads[i - 1].x }) < sign.x < head.x)
 
-    // A sign is level with its note, on the same side of any bar line, and clear of the note before.
+    // A sign is level with its note, on the same side of any bar line, and clear of the note
+    // before.
     for sign in own {
       expect sign.step == step and bar_lines.count(line => line.x < sign.x) == bar
       expect not heads.any(other => other.is_across(sign.x))

@@ -56,7 +56,11 @@ pub view Accidental(accidental: Int, x: Int, y: Int) {
   <g class="accidental" transform="translate({x} {y})">
     for i, glyph in @glyphs key i {
       middle = F64(@width - glyph.width) / 2.0 - F64(@glyphs[..i].sum(it => it.width))
-      <path data-glyph={glyph.name} d={glyph.outline} transform="scale({@squeeze} 1) translate({middle} 0)"/>
+      <path
+        data-glyph={glyph.name}
+        d={glyph.outline}
+        transform="scale({@squeeze} 1) translate({middle} 0)"
+      />
     }
   </g>
 }
