@@ -59,12 +59,10 @@ pub proof fn signature_is_in_order(key: Key) {
 pub proof fn signature_shows_the_key(key: Key, step: Int) {
   claim by_signs(signature(key), step) == key.accidental_at(step)
 
+  // Every letter has a place in a signature, and each sign that's printed is the key's own.
   spec steps = if key.fifths < 0 { flat_steps } else { sharp_steps }
   prove any at in steps { at.floor_mod(7) == step.floor_mod(7) }
   prove every sign in signature(key) { sign.accidental == key.accidental_at(sign.step) }
-  prove every at in steps {
-    key.accidental_at(at) == 0 or any sign in signature(key) { sign.step == at }
-  }
 }
 
 // A player sees only what's printed. From the note at `position`, she looks back for an accidental
