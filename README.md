@@ -10,12 +10,13 @@ Turn the sound on, and read down the page:
 - Hand someone the wrong part, and hear the clash.
 - Change the key or the octave, and see the signatures, the accidentals and the range warnings follow.
 
-To work on it, with Node 22.15 or later and Chromium:
+To work on it, with Node 22.15 or later, Chromium, and Python 3.10 or later:
 
-    stet run --watch    # serves it at http://127.0.0.1:8080
-    stet test           # runs the tests
-    stet prove          # proves the claims
-    stet release        # writes the site to site/dist
+    stet run --watch       # serves it at http://127.0.0.1:8080
+    stet test --scripts    # runs the tests, and listens to the built page
+    stet test --browser    # also tries 200 made-up tunes, which takes about ten minutes
+    stet prove             # proves the claims
+    stet release           # writes the site to site/dist
 
 | In site/src | What it has |
 |-|-|
@@ -26,23 +27,26 @@ To work on it, with Node 22.15 or later and Chromium:
 
 ## The rules, and what's proved
 
-These are proved for any melody and key, short of numbers so large that they overflow.
+These are proved for any melody and key, short of numbers so large that they overflow. Each says where its proof stops.
 
-- **Every correct part sounds the same pitches.** Each of the four players, reading her own part, sounds the melody's pitches in the same octave and rhythm, and those are the tones that are made for the synthesizer. With anyone else's part, every note is wrong by one fixed distance.
+- **Every correct part sounds the same pitches.** The tones that are made from each player's own part, and from the piano's, have the melody's pitches in the same octave. Each is in that player's voice, lasts as long as its note, and starts as the one before it ends. With anyone else's part, the rhythm is the same and every note is wrong by one fixed distance. Turning the tones into sound is only tested.
 - **There and back restores the spelling.** A part transposed back is the original, in its key and in every note, even if it was respelled on the way.
-- **Notes are spelled by interval.** Every note of a part moves by the same number of letters and of semitones, and so does every note of the tune when its key or octave changes.
-- **A simpler key is announced.** A part carries both keys' names exactly when its key, spelled by interval, has seven or more sharps or flats. It's never respelled without them.
-- **Range warnings go by the stated limits.** The notes that are found are just those below an instrument's lowest note or above its highest, each with its place in the tune.
-- **A printed note reads as it was meant.** A player who goes by the key, and by the accidentals that were printed earlier in the bar, gets the right note.
+- **Notes are spelled by interval.** Every note of a part moves by the same number of letters and of semitones, and the keynote moves with them. Unless the part is respelled, that's a major second for the clarinet, a perfect fifth for the horn and a major sixth for the saxophone. Every note of the tune also moves by one interval when its key or octave changes.
+- **A simpler key is announced.** A part carries both keys exactly when its key, spelled by interval, has seven or more sharps or flats. It's never respelled without them. The announcement's words are only tested.
+- **Range warnings go by the stated limits.** The notes that are found are just those below an instrument's lowest note or above its highest, each once, in order, and with its place in the tune. The limits themselves, the warning's words and the rings on the staff are only tested.
+- **A printed note reads as it was meant.** A player who goes by the signs of the signature, and by the accidentals since the last bar line, gets the right note. The signature has its signs in the usual order. That no needless accidental is printed is only tested.
+- **Bar lines and ledger lines are given the right places.** On a staff with at least 20 units of room for each note, a bar line falls between two notes just where the bar changes. Ledger lines carry on from the staff as far as the note, and no further. That the page's staves have that room, and are drawn at those places, is only tested.
+- **Pitches and keys mean what they do on a piano.** Middle C is MIDI note 60, neighboring letters are a tone apart except at E–F and B–C, and a sharp adds a semitone. Each key's signature gives a major or natural minor scale from its keynote. The names that are printed for them are only tested.
+- **Only one thing plays at a time.** No handler starts the synthesizer without first telling it to stop what it was playing. That it does stop is only tested.
 
-The rest is only tested, against answers that were worked out by hand:
+No proof says what a view draws, or which part a button plays. These are the tests of that:
 
-- What those proofs stand on: the pitch that a letter and an accidental make, each key's signature, and the limits themselves.
-- The words of the announcements and warnings, and that the page shows them.
-- Everything that's drawn. Page tests read the staves back from the heights of their notes and signs.
-- Dragging, touch, keys, undo, guessing, and which tones each button sends to the speaker.
+- **The sound.** test/listen.py presses the built page's buttons in Chromium, and records what reaches the output. From the samples alone it takes down each beat's pitches, to within 10 cents, and whether they're struck or held. It hears each of the five voices alone, a unison, a chord, a wrong part, and a tune that's stopped or replaced, and checks that none clips. The recording is made offline, so it says nothing of a real device's delays, or of whether a horn sounds like a horn.
+- **The staves.** site/src/sight_reading.tests plays a staff from where Chromium has put its lines, ledger lines, bar lines, signs and heads, at a desktop's width or a phone's. It knows a shape by its label, so it wouldn't notice a badly drawn sharp or a wrong color.
+- **The chapters together.** site/src/every_staff.tests reshapes a tune and reads every staff that shows it. It works out afresh what each should show, play, ring, name in a warning and announce. It does that for four chosen tunes, and with `--browser` for generated ones.
+- **The rest,** against answers that were worked out by hand: the wording, dragging, touch, keys, undo, guessing, and which tones each button asks for.
 
-The tests run the real synthesizer, but only to see that it raises no error. They don't listen to it.
+None of these rules relies on a check at run time.
 
 ## Decisions where the brief was silent
 
@@ -50,6 +54,7 @@ The tests run the real synthesizer, but only to see that it raises no error. The
 - The written ranges are C4 to C7 for the flute, E3 to G6 for the clarinet, F♯3 to C6 for the horn, and B♭3 to F6 for the saxophone. They go by sound, so a horn can play B♯5. A note that's out of range is still played.
 - A part with seven or more sharps or flats is respelled in the simpler key, as a publisher would do. A switch beside the score keeps the strict key on the stands and in the score. Six sharps or flats are left alone.
 - A new key keeps the keynote in the same octave, from C up to B. So going back to a key always gives the same notes.
+- A double flat or a triple sharp is squeezed to the width of one sign, so that on a phone it stays clear of the note before it.
 - The reader changes pitches and not rhythms, from an octave below the keynote to two above it. Her tune isn't kept after a reload.
 
 ## Stet's parts
