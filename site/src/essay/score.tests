@@ -58,6 +58,20 @@ test "a concert key that has a simpler name says so" {
   expect tab.has_text(css("#line-concert .announcement"), "It would be simpler in G♯ minor")
 }
 
+test "the simpler key that's said to sound the same does, when the reader picks it" {
+  tab = open_tab("/")
+  tab.type("Start from", "Twinkle, Twinkle, Little Star")
+  tab.click("C♭ major")
+  expect tab.has_text(css("#line-concert .announcement"), "B major, which sounds the same")
+  tab.click("Hear Concert pitch")
+  in_c_flat = last_heard(:piano)
+
+  tab.click("B major")
+  tab.click("Hear Concert pitch")
+  expect last_heard(:piano) == [71, 71, 78, 78, 80, 80, 78]
+  expect last_heard(:piano) == in_c_flat
+}
+
 test "in every key, all four parts sound the tune and transpose back to its spelling" {
   set_time_limit(120s)
   tab = open_tab("/")
