@@ -76,6 +76,20 @@ pub proof fn key_changes_transpose(
   key.accidentals_follow(tune.key(), tune.pitch_of(note), by)
 }
 
+// Signatures that are twelve apart are two names for one key, and the page says that they sound the
+// same. So from either one to the other, or to itself, only a new octave changes what's heard.
+pub proof fn equivalent_keys_sound_alike(
+  tune: Tune,
+  signature: Signature,
+  octave: Octave,
+  note: ScaleNote,
+) {
+  spec moved = Tune { ..tune, signature, octave }
+  claim if (signature - tune.signature) % 12 == 0 {
+    moved.pitch_of(note).height() == tune.pitch_of(note).height() + 12 * (octave - tune.octave)
+  }
+}
+
 // Moves a note along the scale, as far as there's room. A note that moves drops its accidental.
 pub fn Tune.move_note(edit self, position: Size, steps: Int) {
   edit note = @notes[position]
