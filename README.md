@@ -53,7 +53,7 @@ None of these rules relies on a check at run time.
 - The saxophone is an alto in E♭, the clarinet is in B♭, and the horn is in F.
 - The written ranges are C4 to C7 for the flute, E3 to G6 for the clarinet, F♯3 to C6 for the horn, and B♭3 to F6 for the saxophone. They go by sound, so a horn can play B♯5. A note that's out of range is still played.
 - A part with seven or more sharps or flats is respelled in the simpler key, as a publisher would do. A switch beside the score keeps the strict key on the stands and in the score. Six sharps or flats are left alone.
-- A new key keeps the keynote in the same octave, from C up to B. So going back to a key always gives the same notes.
+- A new key keeps the keynote in the same octave, from C up to B by sound. So going back to a key always gives the same notes, and C♭ major sounds just like B major.
 - A double flat or a triple sharp is squeezed to the width of one sign, so that on a phone it stays clear of the note before it.
 - The reader changes pitches and not rhythms, from an octave below the keynote to two above it. Her tune isn't kept after a reload.
 

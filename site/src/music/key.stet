@@ -17,12 +17,15 @@ pub fn Key.accidental_at(self, step: Int) -> Int {
   (@fifths + 5 - pitch.letter_at(step).fifths).floor_div(7)
 }
 
+// The octave goes by sound, from C up to B. So C♭ major's keynote in octave 4 is C♭5, the same
+// pitch as B major's.
 pub fn Key.keynote(self, octave: Int) -> Pitch {
-  claim result.octave() == octave
+  claim 0 <= result.height() - Pitch(:c, octave).height() < 12
 
-  // A fifth is four letters.
-  step = 7 * octave + (4 * (@fifths + @mode.keynote_fifths)).floor_mod(7)
-  Pitch { step, accidental: @accidental_at(step) }
+  // A fifth is seven semitones, and the letter is the one that's this many fifths from C.
+  fifths = @fifths + @mode.keynote_fifths
+  semitones = (7 * fifths).floor_mod(12)
+  Pitch(:c, octave).transposed(Interval { steps: (7 * semitones - fifths) / 12, semitones })
 }
 
 // A keynote is as far round the circle of fifths from C as its signature says.
