@@ -38,6 +38,8 @@ CASES = [
         ["“We copied the flute part for our clarinetist.”"],
         "60+62 62+64 63+65 65+67 67+69 63+65 67+69 - 66+68 62+64 66+68 - 65+67 61+63 65+67 - .",
     ),
+    # A note sounds as a finger comes down on it, before a phone allows any sound.
+    (["Your tune, note 1"], "62 ."),
     # A second press stops a tune, and another button takes over from it.
     (["Hear Flute", (2, "Hear Flute")], "62 64 . . ."),
     (["Hear Flute", (2, "Move the melody to the horn")], "62 64 " + TWINKLE),

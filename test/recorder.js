@@ -4,16 +4,17 @@
   const rate = 22050
   const sliceFrames = 256
   let context, frames
-  let isAwake = false
+  let isAwake = false, mayWake = false
 
-  // As after a finger's first touch, it makes no sound until the page has woken it.
+  // As on a phone, it makes no sound until the page has woken it, which has to wait until a finger
+  // has been lifted.
   window.AudioContext = class extends OfflineAudioContext {
     constructor() {
       super(2, frames, rate)
       context = this
     }
     get state() { return isAwake ? "running" : "suspended" }
-    async resume() { isAwake = true }
+    async resume() { isAwake ||= mayWake }
   }
 
   const nextFrame = () => new Promise(requestAnimationFrame)
@@ -43,16 +44,27 @@
     now = time
   }
 
-  async function press(label) {
-    const found = [...document.querySelectorAll("button")]
-      .filter(button => (button.ariaLabel ?? button.textContent.trim()) == label)
-    if (found.length != 1) throw new Error(`${found.length} buttons are called ${label}`)
-    found[0].click()
+  const controls = () => [...document.querySelectorAll("button, [role=slider]")]
+  const labelOf = control => control.ariaLabel ?? control.textContent.trim()
+
+  async function tap(control) {
+    const finger = { bubbles: true, pointerId: 1, pointerType: "touch" }
+    control.dispatchEvent(new PointerEvent("pointerdown", finger))
+    await nextFrame()
+    mayWake = true
+    control.dispatchEvent(new PointerEvent("pointerup", finger))
+    control.click()
     await nextFrame()
     await nextFrame()
   }
 
-  // Presses each button at its time, in seconds, and gives the samples for the two ears.
+  async function press(label) {
+    const found = controls().filter(control => labelOf(control) == label)
+    if (found.length != 1) throw new Error(`${found.length} controls are called ${label}`)
+    await tap(found[0])
+  }
+
+  // Taps each control at its time, in seconds, and gives the samples for the two ears.
   window.record = async (presses, seconds) => {
     frames = Math.round(seconds * rate)
     while (!document.querySelector("main")) await nextFrame()
