@@ -71,8 +71,14 @@ def main():
             if found := list(complaints(browser, buttons, wanted)):
                 failed += 1
                 print(buttons, *found, sep="\n  ")
+        sounding = browser.evaluate_in_new_page(RECORDER, "tapEachFirst()")
+
     print(f"{len(CASES) - failed} of {len(CASES)} recordings sound right.")
-    return 1 if failed else 0
+    silent = [label for label, is_heard in sounding if not is_heard]
+    print(f"{len(sounding) - len(silent)} of {len(sounding)} controls are heard at the first tap.")
+    for label in silent:
+        print(f"  {label} is silent")
+    return 1 if failed or silent or not sounding else 0
 
 
 sys.exit(main())

@@ -64,6 +64,24 @@
     await tap(found[0])
   }
 
+  // Taps every control as if it were the reader's first. For each that starts a tone, it gives the
+  // label and whether the tone could be heard.
+  window.tapEachFirst = async () => {
+    frames = rate
+    while (!document.querySelector("main")) await nextFrame()
+    let hasTone
+    OscillatorNode.prototype.start = () => { hasTone = true }
+    OscillatorNode.prototype.stop = () => {}
+
+    const sounding = []
+    for (const control of controls()) {
+      hasTone = isAwake = mayWake = false
+      await tap(control)
+      if (hasTone) sounding.push([labelOf(control), isAwake])
+    }
+    return sounding
+  }
+
   // Taps each control at its time, in seconds, and gives the samples for the two ears.
   window.record = async (presses, seconds) => {
     frames = Math.round(seconds * rate)
