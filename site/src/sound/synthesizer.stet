@@ -65,7 +65,7 @@ pub Synthesizer is Speaker {
 fn schedule(all: [Tone]) {
   if @audio is none and window.supports("AudioContext") { @audio = AudioContext() }
   context = @audio else return
-  if context.state != :running { wake(context) }
+  wake(context)
 
   output = GainNode(context)
   output.connect(context.destination)
@@ -74,11 +74,21 @@ fn schedule(all: [Tone]) {
   for tone in all { start_tone(context, tone, first_beat, output) }
 }
 
-// A finger's first touch doesn't count as a click, so the context may have begun asleep.
+// A finger's first touch doesn't count as a click until it's lifted. So a tone that was asked for
+// before then waits, with the context asleep.
+task wake_on_release {
+  loop {
+    await Window.wait_for(["pointerup"])
+    if @audio is some(context) { wake(context) }
+  }
+}
+
 action wake(context: AudioContext) {
   overlap if running
 
-  await context.resume() catch _ {}
+  if context.state != :running {
+    await context.resume() catch _ {}
+  }
 }
 
 // The faded tones are then unplugged, so that the browser needn't go on working them out.
