@@ -99,6 +99,17 @@ test "the keys and the buttons reshape the selected note" {
   expect names(tab) == mountain_king and tab.is_disabled("Start over")
 }
 
+test "seven clicks in one place move a note down an octave" {
+  tab = open_tab("/")
+  tab.hover("Move the note down")
+  for _ in 0..7 {
+    tab.pointer_down()
+    tab.pointer_up()
+  }
+
+  expect read_staff(tab, "#editor").starts_with("bB4 | D3 E4")
+}
+
 test "a shorter song can be chosen while the last note is selected, and that can be undone" {
   tab = open_tab("/")
   tab.press_in("Your tune, note 13", "up")
