@@ -1,4 +1,4 @@
-import test_tabs { css, open_tab, wait }
+import test_tabs { BrowserTab, css, open_tab, wait }
 import ./music/instrument { Instrument }
 
 with test_tabs
@@ -34,4 +34,30 @@ test "only one thing plays at a time" {
 test "a reader who presses things at random breaks nothing" {
   set_time_limit(120s)
   open_tab("/").run_random_steps(80)
+}
+
+// These buttons take one step at a time, so a reader presses them again without aiming again.
+const steppers: List<(Text, Text)> = [
+  ("#editor", "Move the note down"),
+  ("#editor", "Move the note up"),
+  ("#guess", "Slide down a semitone"),
+  ("#guess", "Slide up a semitone"),
+]
+
+// How far down the window each of a figure's buttons and staff lines is.
+fn heights_in(tab: BrowserTab, figure: Str) -> List<F64> {
+  tab.bounding_boxes(css("{figure} :is(button, .lines)")).map(box => box.y.round())
+}
+
+test "a figure's buttons and staves stay still while one of them steps as far as it can go" {
+  set_time_limit(120s)
+  (figure, button) = each(steppers)
+  tab = open_tab("/")
+  tab.resize(each(320, 540, 1280), 800)
+  tab.hover(button)
+  before = heights_in(tab, figure)
+  while tab.is_enabled(button) {
+    tab.click(button)
+    expect heights_in(tab, figure) == before
+  }
 }
