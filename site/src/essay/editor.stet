@@ -82,8 +82,10 @@ pub view Editor() {
 
 view Line(first: Size, end: Size) {
   live page = draft.concert.excerpt(first, end)
+
+  // This has room for any note, so that the buttons below the staff stay still while one is moved.
   live frame = layout.frame_for(
-    [draft.settled.excerpt(first, end)],
+    [draft.current.compass()],
     if screen.is_narrow { 360 } else { 640 },
     layout.signature_room([@page]),
     margin: 32,

@@ -6,7 +6,10 @@ figure { --portrait-size: 2.2rem; }
 
 .toolbar { margin-bottom: 0; }
 .row { --gap: 0.4rem; }
-.distance { margin-left: 0.4rem; }
+
+/* The guess's words never decide where the toolbar wraps, so the staff stays still as they change. */
+.row:has(.distance) { flex: 1 1 16rem; }
+.distance { flex: 1; margin-left: 0.4rem; line-height: 1; }
 
 .sliding { margin-top: 0.5rem; border-radius: 0.4rem; cursor: ns-resize; touch-action: none; }
 .targets { fill: var(--ink); opacity: 0.2; }

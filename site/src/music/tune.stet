@@ -52,6 +52,15 @@ pub fn Tune.melody(self) -> Melody {
   Melody { key: @key(), beats_per_bar: @beats_per_bar, notes }
 }
 
+// The lowest and the highest note that the reader can move to.
+pub fn Tune.compass(self) -> Melody {
+  notes = [
+    ScaleNote { degree: lowest_degree, bar: 0 },
+    ScaleNote { degree: highest_degree, bar: 0 },
+  ]
+  Tune { ..self, notes }.melody()
+}
+
 // A new key or octave moves every note by one interval, the one between the two keynotes.
 pub proof fn key_changes_transpose(
   tune: Tune,
