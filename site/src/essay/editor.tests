@@ -67,6 +67,19 @@ test "a touch that the browser takes over puts the note back" {
   expect names(tab) == mountain_king and tab.is_disabled("Undo")
 }
 
+test "a note that's held while a phone is turned reaches the other chapters, and can be undone" {
+  tab = open_tab("/")
+  tab.resize(390, 800)
+  tab.finger_down(css("#tune-9"), 10.0, 20.0)
+  tab.finger_move(css("#tune-9"), 10.0, 5.0)
+  tab.resize(800, 390)
+  tab.finger_up()
+  expect names(tab) == "D E F G A F A G♯ E C G E♭ G"
+  expect tab.texts(css("#guess .name")).join(" ") == names(tab)
+  tab.click("Undo")
+  expect names(tab) == mountain_king
+}
+
 test "a second finger takes over, and each finger's change is its own step" {
   tab = open_tab("/")
   (first, second) = (above(tab, 0, 0), above(tab, 4, 0))
