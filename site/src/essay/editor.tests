@@ -80,6 +80,36 @@ test "a note that's held while a phone is turned reaches the other chapters, and
   expect names(tab) == mountain_king
 }
 
+type Interruption = turn_phone | new_song | new_key | arrow_key | escape | undo
+
+test "whatever interrupts a drag, the chapters agree afterward, and it can all be undone" {
+  set_time_limit(120s)
+  handle = css(each("#tune-9", "#part-horn-9"))
+  (width, height) = each((390, 800), (800, 390))
+  tab = open_tab("/")
+  tab.resize(width, height)
+  tab.finger_down(handle, 8.0, 20.0)
+  tab.finger_move(handle, 8.0, 0.0)
+  expect names(tab) != mountain_king
+
+  match each(Interruption.all) {
+    :turn_phone => tab.resize(height, width)
+    :new_song => tab.type("Start from", "Für Elise")
+    :new_key => tab.press_in("G minor", "enter")
+    :arrow_key => tab.press_in(handle, "left")
+    :escape => tab.press_in(handle, "escape")
+    :undo => tab.press("ctrl+z")
+  }
+
+  tab.finger_up()
+  for staff in ["#guess", "#line-concert"] {
+    expect tab.texts(css("{staff} .name")).join(" ") == names(tab)
+  }
+
+  while tab.is_enabled("Undo") { tab.click("Undo") }
+  expect names(tab) == mountain_king
+}
+
 test "a second finger takes over, and each finger's change is its own step" {
   tab = open_tab("/")
   (first, second) = (above(tab, 0, 0), above(tab, 4, 0))
