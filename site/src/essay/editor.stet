@@ -23,6 +23,13 @@ fn lines() -> List<(Size, Size)> {
   [(0, notes.size)]
 }
 
+// A note that goes to another line gets a new handle, which wouldn't hear that it was let go.
+task let_go_on_new_lines {
+  restart on screen.is_narrow
+
+  draft.end_drag()
+}
+
 pub view Editor() {
   <Chapter number={2} title="Make a tune of your own">
     <p>
