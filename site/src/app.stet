@@ -8,12 +8,14 @@ import ./essay/one_note { OneNote }
 import ./essay/opening { Opening }
 import ./essay/rehearsal { Rehearsal }
 import ./essay/score { Score }
+import ./sound/playback
 import ./sound/synthesizer { Speaker, Synthesizer }
 
 with Speaker = Synthesizer {}
 
 // Whatever is playing is silenced before anything else starts, so no clash is an accident.
 claim before Synthesizer.play(_, _) { Synthesizer.silence called }
+claim never uses Synthesizer.play except [playback.play]
 
 fn press_key(event: KeyEvent) {
   keys = shortcuts.keys_of(event) else return

@@ -32,6 +32,8 @@ pub fn position_in(cues: [Cue]) -> Int? {
 pub action play(cue: Cue, stands: List<Stand>) {
   restart if running
 
+  claim Speaker.play.calls.size <= 1
+
   Speaker.silence()
   Speaker.play(stands.flat_map(stand => stand.tones()))
   for position, note in stands[0].page.notes {
