@@ -25,26 +25,34 @@ To work on it, with Node 22.15 or later, Chromium, and Python 3.10 or later:
 | sound/ | The tones that a page of music makes, the synthesizer, and what's playing now |
 | essay/ | A file for each chapter, and what they share |
 
+## Questions for the owner
+
+- **Should the reader's tune be kept?** A reload loses it without warning, along with her guesses. The page could keep it on her device, but she'd then come back to her own tune and not the essay's.
+- **Does it have to work in browsers other than Chromium?** A new key adds or removes remarks in the chapters above the score, and the page relies on the browser's scroll anchoring to stay still. With that turned off, the key spiral jumps by over 400 pixels on a phone.
+- **May the score shift when a note is let go?** Its staves then grow to fit, and new warnings appear, which can move the note 200 pixels down the page. Leaving room for all that would make the score much taller.
+- **Do the instruments sound like themselves?** Their pitches and rhythm are checked, but nobody has listened to them.
+
 ## The rules, and what's proved
 
 These are proved for any melody and key, short of numbers so large that they overflow. Each says where its proof stops.
 
 - **Every correct part sounds the same pitches.** The tones that are made from each player's own part, and from the piano's, have the melody's pitches in the same octave. Each is in that player's voice, lasts as long as its note, and starts as the one before it ends. With anyone else's part, the rhythm is the same and every note is wrong by one fixed distance. Turning the tones into sound is only tested.
 - **There and back restores the spelling.** A part transposed back is the original, in its key and in every note, even if it was respelled on the way.
-- **Notes are spelled by interval.** Every note of a part moves by the same number of letters and of semitones, and the keynote moves with them. Unless the part is respelled, that's a major second for the clarinet, a perfect fifth for the horn and a major sixth for the saxophone. Every note of the tune also moves by one interval when its key or octave changes.
-- **A simpler key is announced.** A part carries both keys exactly when its key, spelled by interval, has seven or more sharps or flats. It's never respelled without them. The announcement's words are only tested.
+- **Notes are spelled by interval.** Every note of a part moves by the same number of letters and of semitones, and the keynote moves with them. Unless the part is respelled, that's a major second for the clarinet, a perfect fifth for the horn and a major sixth for the saxophone.
+- **A new key or octave keeps the tune.** Every note moves by one interval. Two names for one key, such as B major and C♭ major, give the same pitches, and a new octave moves them by just an octave. Moving, raising or lowering a single note is only tested.
+- **A simpler key is announced.** A simpler key that sounds the same is found exactly when a part, spelled by interval, would have seven or more sharps or flats. No other part is respelled. That the page shows the announcement, and its words, are only tested.
 - **Range warnings go by the stated limits.** The notes that are found are just those below an instrument's lowest note or above its highest, each once, in order, and with its place in the tune. The limits themselves, the warning's words and the rings on the staff are only tested.
 - **A printed note reads as it was meant.** A player who goes by the signs of the signature, and by the accidentals since the last bar line, gets the right note. The signature has its signs in the usual order. That no needless accidental is printed is only tested.
 - **Bar lines and ledger lines are given the right places.** On a staff with at least 20 units of room for each note, a bar line falls between two notes just where the bar changes. Ledger lines carry on from the staff as far as the note, and no further. That the page's staves have that room, and are drawn at those places, is only tested.
 - **Pitches and keys mean what they do on a piano.** Middle C is MIDI note 60, neighboring letters are a tone apart except at E–F and B–C, and a sharp adds a semitone. Each key's signature gives a major or natural minor scale from its keynote. The names that are printed for them are only tested.
-- **Only one thing plays at a time.** No handler starts the synthesizer without first telling it to stop what it was playing. That it does stop is only tested.
+- **Only one thing plays at a time.** Each time that the synthesizer is started, it's first told to stop what it was playing. That it does stop is only tested.
 
 No proof says what a view draws, or which part a button plays. These are the tests of that:
 
-- **The sound.** test/listen.py presses the built page's buttons in Chromium, and records what reaches the output. From the samples alone it takes down each beat's pitches, to within 10 cents, and whether they're struck or held. It hears each of the five voices alone, a unison, a chord, a wrong part, and a tune that's stopped or replaced, and checks that none clips. The recording is made offline, so it says nothing of a real device's delays, or of whether a horn sounds like a horn.
+- **The sound.** test/listen.py taps the built page's buttons and notes in Chromium, and records what reaches the output. From the samples alone it takes down each beat's pitches, to within 10 cents, and whether they're struck or held. It hears each of the five voices alone, a unison, a chord, a wrong part, and a tune that's stopped or replaced, and checks that none clips. It also checks that each control is heard even if it's the first that a finger touches. The recording is made offline, so it says nothing of a real device's delays, or of whether a horn sounds like a horn.
 - **The staves.** site/src/sight_reading.tests plays a staff from where Chromium has put its lines, ledger lines, bar lines, signs and heads, at a desktop's width or a phone's. It knows a shape by its label, so it wouldn't notice a badly drawn sharp or a wrong color.
 - **The chapters together.** site/src/every_staff.tests reshapes a tune and reads every staff that shows it. It works out afresh what each should show, play, ring, name in a warning and announce. It does that for four chosen tunes, and with `--browser` for generated ones.
-- **The rest,** against answers that were worked out by hand: the wording, dragging, touch, keys, undo, guessing, and which tones each button asks for.
+- **The rest,** against answers that were worked out by hand: the wording, dragging, touch, keys, undo, guessing, that the buttons which step a note or a guess stay still, and which tones each button asks for.
 
 None of these rules relies on a check at run time.
 
@@ -55,7 +63,8 @@ None of these rules relies on a check at run time.
 - A part with seven or more sharps or flats is respelled in the simpler key, as a publisher would do. A switch beside the score keeps the strict key on the stands and in the score. Six sharps or flats are left alone.
 - A new key keeps the keynote in the same octave, from C up to B by sound. So going back to a key always gives the same notes, and C♭ major sounds just like B major.
 - A double flat or a triple sharp is squeezed to the width of one sign, so that on a phone it stays clear of the note before it.
-- The reader changes pitches and not rhythms, from an octave below the keynote to two above it. Her tune isn't kept after a reload.
+- The reader changes pitches and not rhythms, from an octave below the keynote to two above it.
+- On a phone, a browser allows no sound until a finger has been lifted. So the first note that she touches sounds when she lets go.
 
 ## Stet's parts
 
