@@ -254,7 +254,7 @@ test "a tune that leaves a range at both ends" {
   })
 }
 
-// Its 200 runs take over half an hour in all, so it waits for `stet test --browser`.
+// Its 200 runs take about half an hour in all, so it waits for `stet test --browser`.
 test "any tune, guess and rehearsal" (visit: Visit) {
   browser_only()
   set_time_limit(120s)
