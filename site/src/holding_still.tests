@@ -1,0 +1,73 @@
+// The staff that the reader is working on in the score stays where it is in the window.
+import test_tabs { BrowserTab, css, open_tab }
+import ./sound/listening { QuietSpeaker }
+import ./sound/synthesizer { Speaker }
+
+with test_tabs, Speaker = QuietSpeaker {}
+
+// Opens the page on a phone and on a desktop, with the pointer on a note in the window's middle.
+fn open_at(note: Str) -> BrowserTab {
+  tab = open_tab("/")
+  tab.resize(each(390, 1280), 800)
+  tab.hover(note)
+  tab.scroll_by(note, 0.0, tab.bounding_box(note).y - 400.0)
+  tab.hover(note)
+  tab
+}
+
+// How far down the window each of a staff's five lines is.
+fn lines_of(tab: BrowserTab, line: Str) -> List<F64> {
+  tab.bounding_boxes(css("#line-{line} .lines line:not(.bar)")).map(box => box.y)
+}
+
+fn expect_still(tab: BrowserTab, line: Str, before: [F64]) {
+  for i, y in lines_of(tab, line) { expect (y - before[i]).abs() <= 2.0 }
+}
+
+// Carries the note that's held to this many lines and spaces above the staff's top line.
+fn carry_to(tab: BrowserTab, line: Str, steps: Int) {
+  tab.point_at(css("#line-{line} .staff"), 300.0, -5.0 * F64(steps))
+}
+
+fn pitch_of(tab: BrowserTab, note: Str) -> Text? { tab.attribute(note, "aria-valuetext") }
+
+fn warnings(tab: BrowserTab) -> List<Text> { tab.texts(css("#score .range-warning")) }
+
+test "a note that's dragged out of range can be picked up again where it was left" {
+  note = "Alto Saxophone in E♭, note 5"
+  tab = open_at(note)
+  before = lines_of(tab, "saxophone")
+  handle = tab.bounding_box(note)
+  step = (before[1] - before[0]) / 2.0
+
+  tab.pointer_down()
+  tab.point_at(note, handle.width / 2.0, handle.height / 2.0 - 10.0 * step)
+  tab.pointer_up()
+  expect_still(tab, "saxophone", before)
+  expect warnings(tab) == [
+    "Too high for the horn: A6 (note 5). Its highest written note is C6.",
+    "Too high for the saxophone: B6 (note 5). Its highest written note is F6.",
+  ]
+
+  tab.pointer_down()
+  carry_to(tab, "saxophone", 0)
+  tab.pointer_up()
+  expect pitch_of(tab, note) == "F♯5" and warnings(tab).is_empty()
+  expect_still(tab, "saxophone", before)
+}
+
+test "the arrow keys and Ctrl+Z leave the horn's staff where it is" {
+  note = "Horn in F, note 1"
+  tab = open_at(note)
+  before = lines_of(tab, "horn")
+
+  tab.click(note)
+  for _ in 0..2 { tab.press("down") }
+  expect pitch_of(tab, note) == "F4"
+  expect warnings(tab) == ["Too low for the flute: B♭3 (note 1). Its lowest written note is C4."]
+  expect_still(tab, "horn", before)
+
+  tab.press("ctrl+z")
+  expect pitch_of(tab, note) == "G4" and warnings(tab).is_empty()
+  expect_still(tab, "horn", before)
+}
