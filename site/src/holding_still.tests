@@ -71,3 +71,61 @@ test "the arrow keys and Ctrl+Z leave the horn's staff where it is" {
   expect pitch_of(tab, note) == "G4" and warnings(tab).is_empty()
   expect_still(tab, "horn", before)
 }
+
+type Ending = let_go | escape | undo | arrow_key
+
+test "any staff stays still, however far its note goes and however the drag ends" {
+  set_time_limit(120s)
+  (line, steps, ending) = each(
+    ("concert", 14, Ending.let_go),
+    ("flute", -20, :undo),
+    ("clarinet", 16, :escape),
+    ("horn", 12, :arrow_key),
+    ("saxophone", -14, :let_go),
+  )
+  note = css("#line-{line} .handle[aria-label$='note 2']")
+  tab = open_at(note)
+  before = lines_of(tab, line)
+  first_pitch = pitch_of(tab, note)
+
+  tab.pointer_down()
+  carry_to(tab, line, steps)
+  expect pitch_of(tab, note) != first_pitch
+  expect_still(tab, line, before)
+  match ending {
+    :let_go => {}
+    :escape => tab.press("escape")
+    :undo => tab.press("ctrl+z")
+    :arrow_key => tab.press("down")
+  }
+
+  tab.pointer_up()
+  expect_still(tab, line, before)
+
+  // Each of these resizes the staves above, and no error may build up along the way.
+  for (key, count) in [("up", 8), ("right", 1), ("down", 8), ("ctrl+z", 4), ("ctrl+y", 2)] {
+    for _ in 0..count {
+      tab.press(key)
+      expect_still(tab, line, before)
+    }
+  }
+}
+
+test "a staff stays still under a finger, and when what the finger did is undone" {
+  note = "Horn in F, note 3"
+  tab = open_at(note)
+
+  // A finger leaves the focus where it was.
+  tab.focus("Clarinet in B♭, note 1")
+  before = lines_of(tab, "horn")
+
+  tab.finger_down(note, 8.0, 12.0)
+  tab.finger_move(note, 8.0, 70.0)
+  tab.finger_up()
+  expect not warnings(tab).is_empty()
+  expect_still(tab, "horn", before)
+
+  tab.press("ctrl+z")
+  expect warnings(tab).is_empty()
+  expect_still(tab, "horn", before)
+}
