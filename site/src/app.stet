@@ -8,6 +8,7 @@ import ./essay/one_note { OneNote }
 import ./essay/opening { Opening }
 import ./essay/rehearsal { Rehearsal }
 import ./essay/score { Score }
+import ./essay/steady
 import ./sound/playback
 import ./sound/synthesizer { Speaker, Synthesizer }
 
@@ -25,11 +26,12 @@ fn press_key(event: KeyEvent) {
     else => return
   }
 
+  steady.hold()
   event.prevent_default()
 }
 
 view Page() {
-  <main on.keydown={press_key(event)}>
+  <main on.keydown={press_key(event)} on.focusin={steady.follow_focus()}>
     <header class="masthead">
       <div>
         <p class="kicker">"A note from the returns desk"</p>

@@ -15,5 +15,5 @@
 }
 
 @media (prefers-reduced-motion: no-preference) {
-  .handle { transition: top 0.16s ease-out; }
+  .handle { transition: margin-top 0.16s ease-out; }
 }

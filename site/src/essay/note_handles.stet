@@ -60,12 +60,16 @@ pub view NoteHandles(
   for i, x in layout.columns(page, frame).notes key i {
     position = first + i
     pitch = page.notes[i].pitch
+
+    // `top` reaches the staff's top line, and the margin, which is a share of the width, goes on to
+    // the note. Only the margin glides, so a handle stays on its note when the frame grows.
     <div
       id="{id}-{position}"
       class="handle"
       class.selected={draft.selected == position}
       style.left="{percent(x, frame.width)}%"
-      style.top="{percent(layout.y_of(pitch.step) - frame.top, frame.height())}%"
+      style.top="{percent(-frame.top, frame.height())}%"
+      style.margin-top="{percent(layout.y_of(pitch.step), frame.width)}%"
       style.width="{percent(handle_width, frame.width)}%"
       style.height="{percent(handle_height, frame.height())}%"
       role="slider"

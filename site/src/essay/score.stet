@@ -16,6 +16,10 @@ import ./note_handles { NoteHandles }
 import ./portraits { Portrait }
 import ./remarks { Announcement, Remarks }
 import ./screen
+import ./steady { Steady }
+
+// Undoing a new key can change a staff's size a little, so it's held by its middle line.
+const middle_line = ".lines line:nth-child(3)"
 
 var is_transposed_back = false
 
@@ -109,7 +113,7 @@ view OctaveButton(by: Int, children: view()) {
 }
 
 view ConcertLine() {
-  <div id="line-concert" class="line">
+  <Steady id="line-concert" mark={middle_line} class="line">
     <Heading name="Concert pitch" page={draft.concert} voice={:piano}/>
     <Music
       id="concert"
@@ -119,7 +123,7 @@ view ConcertLine() {
       voice={:piano}
     />
     <Announcement of={part.transpose(draft.concert, interval.unison, :strict)}/>
-  </div>
+  </Steady>
 }
 
 view PartLine(player: Instrument) {
@@ -128,7 +132,7 @@ view PartLine(player: Instrument) {
   // The remarks wait for the end of a drag, since a new one would push the staves below it down.
   live settled = draft.settled_part_for(player)
 
-  <div id="line-{player.name}" class="line voice-{player.name}">
+  <Steady id="line-{player.name}" mark={middle_line} class="line voice-{player.name}">
     <Heading name={player.part_name} page={shown(@written)} voice={:wind(player)}/>
     <Music
       id="part-{player.name}"
@@ -139,7 +143,7 @@ view PartLine(player: Instrument) {
       strays={if @is_transposed_back { [] } else { player.strays(@written.page) }}
     />
     if not @is_transposed_back { <Remarks player={player} reading={@settled}/> }
-  </div>
+  </Steady>
 }
 
 view Heading(name: Str, page: Melody, voice: Voice) {
@@ -169,7 +173,7 @@ view Music(
   live width = if screen.is_narrow { 490 + @signature_room * layout.sign_width } else { 680 }
   live frame = layout.frame_for([settled], @width, @signature_room)
 
-  <div class="handled">
+  <div class="handled" on.pointermove={if draft.is_held_by(event.id) { steady.hold() }}>
     <Staff
       melody={page}
       frame={@frame}

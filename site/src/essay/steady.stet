@@ -1,0 +1,67 @@
+// Keeps the part of the score that the reader is using where it is in the window. What she does
+// there adds and removes remarks above it, even in other chapters, so the page has to scroll by as
+// much. A browser's own scroll anchoring won't do, since it may hold something else still, and some
+// browsers have none.
+import browser
+import page
+
+// Two selectors: one for the whole area, and one for the thing in it that mustn't move.
+data Area { whole: Text, mark: Text }
+
+var in_use: Area? = none
+
+// How far down the window the mark was last held.
+var held_at = 0.0
+
+// `mark` is a selector inside this element. An event's handlers all run before the page is redrawn,
+// so it doesn't matter that these come after those of `children`.
+pub view Steady(id: HtmlName, mark: Str, children: view(), ...div) {
+  fn use() {
+    @in_use = Area { whole: "#{id}", mark: "#{id} {mark}" }
+    hold()
+  }
+
+  <div
+    id={id}
+    role="presentation"
+    on.pointerdown={use()}
+    on.pointerup={use()}
+    on.pointercancel={use()}
+    on.focusin={use()}
+    // A finger leaves the focus where it was, so Ctrl+Z may be meant for another area.
+    on.keydown={if event.ctrl or event.meta { hold() } else { use() }}
+    ...
+  >
+    children()
+  </div>
+}
+
+// An area stays in use until something outside it gets the focus.
+pub fn follow_focus() {
+  if @in_use is some(area) and not page.exists("{area.whole}:focus-within") { @in_use = none }
+}
+
+// Makes up for whatever the current event changes. The browser takes no input between the two
+// measurements, so none of the difference is the reader's own scrolling.
+pub action hold() {
+  skip if running
+
+  // If she has scrolled away from it, she's looking at something else.
+  area = @in_use else return
+  whole = box_of(area.whole)
+  if whole.y + whole.height < 0.0 or whole.y > F64(Window.size().1) { return }
+
+  // The page scrolls by whole pixels, and what's left over each time mustn't add up.
+  mark_top = box_of(area.mark).y
+  if (mark_top - @held_at).abs() >= 1.0 { @held_at = mark_top }
+
+  await next_draw()
+  scroll_back(area.mark, @held_at)
+}
+
+fn box_of(selector: Str) -> page.Rect { page.rect(selector) else panic("{selector} isn't drawn") }
+
+fn scroll_back(selector: Str, top: F64) {
+  drift = box_of(selector).y - top
+  if drift.abs() > 0.5 { window.scroll_by(0.0, drift) }
+}
