@@ -44,18 +44,37 @@ class Browser:
             raise RuntimeError(f"{method} failed: {reply}")
         return reply["result"]
 
-    def evaluate_in_new_page(self, preamble, expression):
-        """Runs `preamble` before the page's own script, and then awaits `expression`."""
+    @contextlib.contextmanager
+    def new_page(self, preamble):
+        """Opens the site, and runs `preamble` before the page's own script."""
         target = self.call("Target.createTarget", url="about:blank")["targetId"]
         session = self.call("Target.attachToTarget", targetId=target, flatten=True)["sessionId"]
-        self.call("Page.enable", session)
-        self.call("Page.addScriptToEvaluateOnNewDocument", session, source=preamble)
-        self.call("Page.navigate", session, url=self.address)
+        page = Page(self, session)
+        page.call("Page.enable")
+        page.call("Page.addScriptToEvaluateOnNewDocument", source=preamble)
+        page.call("Page.navigate", url=self.address)
+        try:
+            yield page
+        finally:
+            self.call("Target.closeTarget", targetId=target)
+
+    def evaluate_in_new_page(self, preamble, expression):
+        with self.new_page(preamble) as page:
+            return page.evaluate(expression)
+
+
+class Page:
+    def __init__(self, browser, session):
+        self.browser, self.session = browser, session
+
+    def call(self, method, **params):
+        return self.browser.call(method, self.session, **params)
+
+    def evaluate(self, expression):
         answer = self.call(
-            "Runtime.evaluate", session, expression=expression, awaitPromise=True, returnByValue=True
+            "Runtime.evaluate", expression=expression, awaitPromise=True, returnByValue=True
         )
-        self.call("Target.closeTarget", targetId=target)
-        return answer["result"]["value"]
+        return answer["result"].get("value")
 
 
 @contextlib.contextmanager

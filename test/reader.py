@@ -1,0 +1,110 @@
+"""A reader with a mouse, a finger and a keyboard, in a browser that may have no scroll anchoring."""
+import contextlib
+import json
+
+PHONE, DESKTOP = (390, 800), (1280, 800)
+
+HELPERS = """
+  const frames = async count => { while (count-- > 0) await new Promise(requestAnimationFrame) }
+  const controls = () => [...document.querySelectorAll("#score :is(button, label, [role=slider])")]
+  const labelOf = control => control.ariaLabel ?? control.textContent.trim()
+  const find = target => controls().find(it => labelOf(it) == target) ?? document.querySelector(target)
+  const box = target => find(target).getBoundingClientRect()
+  const middle = target => {
+    const { x, y, width, height } = box(target)
+    return [x + width / 2, y + height / 2]
+  }
+
+  // Waits for the page to get there, which on a busy machine can be well after the wheel turns.
+  const scrolledTo = async y => { for (let i = 0; i < 300 && scrollY < y; i++) await frames(1) }
+
+  // Notes how far a thing's top or bottom edge gets from where it is now, in any frame.
+  let watched, furthest
+  const watch = target => {
+    watched = { target, start: box(target) }
+    furthest = 0
+  }
+  requestAnimationFrame(function look() {
+    requestAnimationFrame(look)
+    if (!watched) return
+    const { start, target } = watched, now = box(target)
+    furthest = Math.max(furthest, Math.abs(now.top - start.top), Math.abs(now.bottom - start.bottom))
+  })
+"""
+
+NO_ANCHORING = """
+  const noAnchoring = new CSSStyleSheet()
+  noAnchoring.replaceSync("* { overflow-anchor: none }")
+  document.adoptedStyleSheets.push(noAnchoring)
+"""
+
+
+class Reader:
+    """A target is the label of one of the score's controls, or else a selector."""
+
+    def __init__(self, page):
+        self.page = page
+
+    def ask(self, helper, *arguments):
+        return self.page.evaluate(f"({helper})(...{json.dumps(arguments)})")
+
+    def scroll_to(self, target, share=0.5):
+        """Brings the target this far down the window, unless it sticks to the window first."""
+        self.ask("(it, share) => scrollBy(0, middle(it)[1] - share * innerHeight)", target, share)
+        self.ask("frames", 2)
+
+    def mouse(self, kind, x, y, **more):
+        self.page.call("Input.dispatchMouseEvent", type=kind, x=x, y=y, **more)
+
+    def click(self, target):
+        for kind in "mousePressed", "mouseReleased":
+            self.mouse(kind, *self.ask("middle", target), button="left", clickCount=1)
+
+    def press(self, keys):
+        modifiers = 2 * ("Ctrl+" in keys) + 8 * ("Shift+" in keys)
+        key = keys.split("+")[-1]
+        for kind in "keyDown", "keyUp":
+            self.page.call("Input.dispatchKeyEvent", type=kind, key=key, modifiers=modifiers)
+
+    def touch(self, kind, *points):
+        self.page.call("Input.dispatchTouchEvent", type=kind, touchPoints=points)
+
+    @contextlib.contextmanager
+    def dragging(self, x, y, to_y, by_finger=False):
+        if by_finger:
+            self.touch("touchStart", {"x": x, "y": y})
+            self.touch("touchMove", {"x": x, "y": to_y})
+            yield
+            self.touch("touchEnd")
+        else:
+            self.mouse("mousePressed", x, y, button="left", clickCount=1)
+            self.mouse("mouseMoved", x, to_y, button="left")
+            yield
+            self.mouse("mouseReleased", x, to_y, button="left", clickCount=1)
+
+    def watch(self, target):
+        self.ask("watch", target)
+
+    def expect_still(self, when):
+        moved = self.ask("async () => { await frames(3); return furthest }")
+        assert moved <= 2, f"{self.ask('() => watched.target')} moved {moved:.0f} px {when}"
+
+    def pitch(self, note):
+        return self.ask("it => find(it).ariaValueText", note)
+
+    def warnings(self):
+        selector = "#score .range-warning"
+        return self.ask("it => [...document.querySelectorAll(it)].map(p => p.textContent)", selector)
+
+
+@contextlib.contextmanager
+def new_reader(browser, size, has_anchoring):
+    with browser.new_page(HELPERS + ("" if has_anchoring else NO_ANCHORING)) as page:
+        width, height = size
+        page.call(
+            "Emulation.setDeviceMetricsOverride",
+            width=width, height=height, deviceScaleFactor=1, mobile=False,
+        )
+        reader = Reader(page)
+        reader.ask("async () => { while (!find('#score')) await frames(1); await frames(2) }")
+        yield reader
