@@ -5,6 +5,7 @@ This is a script because a page test can't turn the browser's scroll anchoring o
 """
 import itertools
 import os
+import random
 import sys
 import time
 
@@ -75,7 +76,81 @@ def scroll_after_a_press(reader):
     expect_equal(reader.ask("() => scrollY") - before, 300)
 
 
-CASES = [drag_a_note_away_and_back, step_a_note_and_undo, press_the_controls, scroll_after_a_press]
+def press_at_the_foot_of_the_score(reader):
+    # On a desktop the controls stick to the window, until the score's foot pushes them off it.
+    for control in "G♯ minor", "Transposed back", "As written", "A♯ minor", "D minor":
+        reader.scroll_to("#line-saxophone .lines", 0.55)
+        bring_into_view(reader, control)
+        reader.watch(control)
+        reader.click(control)
+        reader.expect_still("when it was pressed")
+    expect_equal(reader.pitch("#concert-0"), "D4")
+
+
+def undo_with_nothing_focused(reader):
+    # A button loses the focus when its press disables it, and some browsers never give it any.
+    reader.scroll_to("Octave down")
+    reader.watch("Octave down")
+    reader.click("Octave down")
+    reader.ask("() => document.activeElement.blur()")
+    reader.press("Ctrl+z")
+    reader.expect_still("after Ctrl+Z")
+    expect_equal(reader.pitch("#concert-0"), "D4")
+
+
+def undo_from_another_chapter(reader):
+    for chapter, is_clicked in ("#one-note", False), ("#rehearsal .slip", True):
+        reader.scroll_to("A♯ minor")
+        reader.click("A♯ minor")
+        reader.scroll_to(chapter, 0.1)
+        if is_clicked:
+            reader.click(chapter)
+        before = reader.ask("() => scrollY")
+        reader.press("Ctrl+z")
+        expect_equal(reader.pitch("#concert-0"), "D4")
+        if not reader.has_anchoring:
+            expect_equal(reader.ask("() => scrollY"), before)
+
+
+def bring_into_view(reader, control):
+    if not 10 < reader.ask("middle", control)[1] < 790:
+        reader.scroll_to(control)
+
+
+def use_anything_anywhere(reader):
+    """Each step scrolls somewhere new, uses a note or a control, and then undoes and redoes."""
+    choose = random.Random(f"{reader.size} {reader.has_anchoring}")
+    for _ in range(16):
+        line = "#line-" + choose.choice(["concert", "flute", "clarinet", "horn", "saxophone"])
+        reader.scroll_to(f"{line} .lines", choose.uniform(0.25, 0.75))
+        if choose.random() < 0.5:
+            note = f"{line} .handle:nth-of-type({choose.randint(1, 13)})"
+            reader.watch(f"{line} .lines")
+            x, y = reader.ask("middle", note)
+            with reader.dragging(x, y, y + choose.randint(-70, 70), choose.random() < 0.5):
+                reader.expect_still(f"while {note} was dragged")
+            reader.expect_still(f"when {note} was let go")
+        else:
+            control = choose.choice(reader.ask("enabledIn", "#score .controls"))
+            bring_into_view(reader, control)
+            reader.watch(control)
+            reader.click(control)
+            reader.expect_still("when it was pressed")
+        for keys in "Ctrl+z", "Ctrl+Shift+z":
+            reader.press(keys)
+            reader.expect_still(f"after {keys}")
+
+
+CASES = [
+    drag_a_note_away_and_back,
+    step_a_note_and_undo,
+    press_the_controls,
+    scroll_after_a_press,
+    press_at_the_foot_of_the_score,
+    undo_with_nothing_focused,
+    undo_from_another_chapter,
+    use_anything_anywhere,
+]
 
 
 def main():

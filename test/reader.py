@@ -9,6 +9,7 @@ HELPERS = """
   const controls = () => [...document.querySelectorAll("#score :is(button, label, [role=slider])")]
   const labelOf = control => control.ariaLabel ?? control.textContent.trim()
   const find = target => controls().find(it => labelOf(it) == target) ?? document.querySelector(target)
+  const enabledIn = area => controls().filter(it => it.closest(area) && !it.disabled).map(labelOf)
   const box = target => find(target).getBoundingClientRect()
   const middle = target => {
     const { x, y, width, height } = box(target)
@@ -42,8 +43,8 @@ NO_ANCHORING = """
 class Reader:
     """A target is the label of one of the score's controls, or else a selector."""
 
-    def __init__(self, page):
-        self.page = page
+    def __init__(self, page, size, has_anchoring):
+        self.page, self.size, self.has_anchoring = page, size, has_anchoring
 
     def ask(self, helper, *arguments):
         return self.page.evaluate(f"({helper})(...{json.dumps(arguments)})")
@@ -105,6 +106,6 @@ def new_reader(browser, size, has_anchoring):
             "Emulation.setDeviceMetricsOverride",
             width=width, height=height, deviceScaleFactor=1, mobile=False,
         )
-        reader = Reader(page)
+        reader = Reader(page, size, has_anchoring)
         reader.ask("async () => { while (!find('#score')) await frames(1); await frames(2) }")
         yield reader
