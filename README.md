@@ -28,7 +28,6 @@ To work on it, with Node 22.15 or later, Chromium, and Python 3.10 or later:
 ## Questions for the owner
 
 - **Should the reader's tune be kept?** A reload loses it without warning, along with her guesses. The page could keep it on her device, but she'd then come back to her own tune and not the essay's.
-- **Does it have to work in browsers other than Chromium?** A new key adds or removes remarks in the chapters above the score, and the page relies on the browser's scroll anchoring to stay still. With that turned off, the key spiral jumps by over 400 pixels on a phone.
 - **Do the instruments sound like themselves?** Their pitches and rhythm are checked, but nobody has listened to them.
 
 ## The rules, and what's proved

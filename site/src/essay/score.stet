@@ -59,7 +59,7 @@ pub view Score() {
 }
 
 view Controls() {
-  <div class="controls">
+  <Steady id="score-controls" mark=".spiral" class="controls">
     <KeySpiral/>
     <p class="aside">"Each colored ring marks the key that one player reads."</p>
     <div class="pair">
@@ -97,7 +97,7 @@ view Controls() {
       label="Hear all four parts"
       class="primary"
     />
-  </div>
+  </Steady>
 }
 
 view OctaveButton(by: Int, children: view()) {

@@ -27,6 +27,8 @@ pub view Steady(id: HtmlName, mark: Str, children: view(), ...div) {
     on.pointerdown={use()}
     on.pointerup={use()}
     on.pointercancel={use()}
+    on.click={use()}
+    on.change={use()}
     on.focusin={use()}
     // A finger leaves the focus where it was, so Ctrl+Z may be meant for another area.
     on.keydown={if event.ctrl or event.meta { hold() } else { use() }}
@@ -54,14 +56,27 @@ pub action hold() {
   // The page scrolls by whole pixels, and what's left over each time mustn't add up.
   mark_top = box_of(area.mark).y
   if (mark_top - @held_at).abs() >= 1.0 { @held_at = mark_top }
+  score_top = box_of("#score").y
 
   await next_draw()
+
+  // Sticky controls could stay put while the staves beside them jump, so the score goes first.
+  scroll_back("#score", score_top)
   scroll_back(area.mark, @held_at)
 }
 
 fn box_of(selector: Str) -> page.Rect { page.rect(selector) else panic("{selector} isn't drawn") }
 
+// An element that sticks to the window moves less than the page does, so it may take several goes.
 fn scroll_back(selector: Str, top: F64) {
-  drift = box_of(selector).y - top
-  if drift.abs() > 0.5 { window.scroll_by(0.0, drift) }
+  var drift = box_of(selector).y - top
+  while drift.abs() > 0.5 {
+    from = window.scroll_y
+    window.scroll_by(0.0, drift)
+    remaining = box_of(selector).y - top
+
+    // It's as near as it can get once the page won't move, or has gone a little past.
+    if window.scroll_y == from or remaining * drift < 0.0 { return }
+    drift = remaining
+  }
 }
