@@ -1,28 +1,58 @@
 // A melody drawn on a staff, with each note's name below it.
+import browser
 import ../music/instrument { Stray }
 import ../music/key { Key }
 import ../music/melody { Melody, Note }
 import ./accidentals
 import ./glyphs { Accidental, Clef, Head }
 import ./layout { Frame, staff_height, y_of }
+import ./lettering
 
 // `sounding` is the position of the note that's being played. `children` are drawn behind the
-// notes.
+// notes. `tilt` is how many degrees the caller has turned the staff by.
 pub view Staff(
   melody: Melody,
   frame: Frame,
   label: Str,
   strays: [Stray] = [],
   sounding: Int? = none,
+  tilt: F64 = 0.0,
   children: view() = view() {},
 ) {
   live columns = layout.columns(melody, frame)
+
+  var drawing: SVGSVGElement? = none
+  var pixels_wide = 0.0
+  var squeezed = List<F64?>()
+
+  fn follow_size(element: SVGSVGElement) {
+    @drawing = element
+    ResizeObserver(entries => @pixels_wide = entries[0].content_rect.width).observe(element)
+  }
+
+  // A name's width depends on the reader's fonts, so each is drawn whole and then measured. That's
+  // over before the browser shows anything.
+  task fit_names {
+    run while @pixels_wide > 0.0
+    restart on melody, frame, tilt, @pixels_wide
+
+    @squeezed = []
+    await next_draw()
+    staff = @drawing else return
+    @squeezed = lettering.squeezed_lengths(
+      staff.query_selector_all("text.name"),
+      @columns.notes,
+      F64(frame.width) / @pixels_wide,
+      tilt,
+    )
+  }
 
   <svg
     class="staff"
     viewBox="0 {frame.top} {frame.width} {frame.height()}"
     role="img"
     aria-label="{label}, in {melody.key.name()}: {melody.note_names()}"
+    on.mount={follow_size(element)}
   >
     <Lines width={frame.width} bar_lines={@columns.bar_lines}/>
     <Clef/>
@@ -41,7 +71,14 @@ pub view Staff(
           transform="translate({@columns.notes[i]} 0)"
         >
           <NoteShape note={note} sign={accidentals.printed(melody, i)}/>
-          <text class="name" y={frame.bottom - 4}>{note.pitch.name()}</text>
+          <text
+            class="name"
+            y={frame.bottom - 4}
+            textLength={@squeezed.get(i) else none}
+            lengthAdjust="spacingAndGlyphs"
+          >
+            {note.pitch.name()}
+          </text>
         </g>
       }
     </g>

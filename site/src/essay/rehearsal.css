@@ -29,7 +29,6 @@ figure { --portrait-size: 2.4rem; --name-size: 14px; }
 }
 
 .page select { width: 100%; color: var(--voice); font-weight: 600; }
-.misled .page { rotate: -1.5deg; }
 
 .stand .result { margin-top: 0.5rem; color: var(--faint-ink); font-size: 0.9rem; }
 .misled .result { color: var(--alarm); font-weight: 600; }

@@ -126,10 +126,11 @@ view MusicStand(player: Instrument) {
   live reading = part_on_stand(player)
   live error = part.error(player, @owner)
   live page = first_bar(@reading.page)
+  live tilt = if @error == 0 { 0.0 } else { -1.5 }
 
   <div id="stand-{player.name}" class="stand voice-{player.name}" class.misled={@error != 0}>
     <div class="player"><Portrait of={player}/>{player.title}</div>
-    <div class="page voice-{@owner.name}">
+    <div class="page voice-{@owner.name}" style.rotate="{@tilt}deg">
       <select
         aria-label="The part on the {player.name}’s stand"
         value={@owner}
@@ -142,6 +143,7 @@ view MusicStand(player: Instrument) {
         frame={@frame}
         label="The first bar for {@owner.part_name}"
         strays={player.strays(@page)}
+        tilt={@tilt}
       />
     </div>
     <p class="result">
