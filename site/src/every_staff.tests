@@ -176,12 +176,17 @@ fn check_guess(tab: BrowserTab, concert: [ReadNote], visit: Visit) {
 
 fn check_stands(tab: BrowserTab, concert: [ReadNote], visit: Visit) {
   tab.click("Hear the rehearsal")
+
+  // The player's own part has left the room, unless it's the one that she was handed.
+  on_stands = Instrument.all.filter(owner => owner != visit.player or owner == visit.owner)
+  expect tab.texts(css("#rehearsal .announcement")).map(text => "{text.cut(':').0}")
+    == on_stands.filter(owner => is_hard(visit, owner)).map(owner => "{owner.title} part")
+
   for player in Instrument.all {
     owner = if player == visit.player { visit.owner } else { player }
     stand = "#stand-{player.name}"
     notes = read(tab, stand)
     expect as_drawn(notes) == part_of(concert.filter(note => note.bar == 0), owner, visit)
-    expect tab.count(css("{stand} .announcement")) == if is_hard(visit, owner) { 1 } else { 0 }
     expect_rings(player, notes)
 
     error = facts_of(owner).semitones - facts_of(player).semitones

@@ -88,6 +88,13 @@ pub view Rehearsal() {
       <div class="stands">
         for player in Instrument.all { <MusicStand player={player}/> }
       </div>
+      <div class="announcements">
+        for owner in Instrument.all {
+          if @handed.has(owner) {
+            <Announcement of={draft.settled_part_for(owner)} lead="{owner.title} part: "/>
+          }
+        }
+      </div>
       <p class="aside">
         "What the room hears, from left to right. Players who agree share a block, "
         "and an empty outline is a note that nobody plays."
@@ -123,9 +130,8 @@ pub view Rehearsal() {
 
 view MusicStand(player: Instrument) {
   live owner = owner_of_stand(player)
-  live reading = part_on_stand(player)
   live error = part.error(player, @owner)
-  live page = first_bar(@reading.page)
+  live page = first_bar(part_on_stand(player).page)
   live tilt = if @error == 0 { 0.0 } else { -1.5 }
 
   <div id="stand-{player.name}" class="stand voice-{player.name}" class.misled={@error != 0}>
@@ -149,6 +155,5 @@ view MusicStand(player: Instrument) {
     <p class="result">
       if @error == 0 { "Sounds right" } else { "Sounds {wording.miss(@error)}" }
     </p>
-    <Announcement of={@reading}/>
   </div>
 }

@@ -69,12 +69,44 @@ test "a wrong part is held to the range of whoever has to play it" {
   expect tab.texts(css("#stand-horn .stray .name")) == ["C♯"]
 }
 
-test "a respelled part is announced on whichever stand has it" {
+fn announcements(tab: BrowserTab) -> List<Text> { tab.texts(css("#rehearsal .announcement")) }
+
+test "respelled parts are announced below the stands, at the figure's full width" {
+  clarinet = "Clarinet part: Spelled by interval, this is A♯ minor, with 7 sharps. "
+    + "It’s respelled here in B♭ minor, which sounds the same and has 5 flats."
+  saxophone = "Saxophone part: Spelled by interval, this is E♯ minor, with 8 sharps. "
+    + "It’s respelled here in F minor, which sounds the same and has 4 flats."
+
   tab = open_tab("/")
-  tab.click("C♯ minor")
+  tab.resize(each(390, 1280), 800)
+  tab.click("G♯ minor")
+  expect tab.count(css(".stand .announcement")) == 0
+  expect announcements(tab) == [clarinet, saxophone]
+
+  grid = tab.bounding_box(css("#rehearsal .stands"))
+  for box in tab.bounding_boxes(css("#rehearsal .announcement")) {
+    expect box.y >= grid.y + grid.height and box.width == grid.width
+  }
+
+  tab.type("The part on the saxophone’s stand", "Clarinet part")
+  expect announcements(tab) == [clarinet]
+}
+
+fn announced_parts(tab: BrowserTab) -> List<Text> {
+  announcements(tab).map(text => "{text.cut(':').0}")
+}
+
+test "each part that's on any stand is announced once, in the score's order" {
+  tab = open_tab("/")
+  expect announcements(tab).is_empty()
+  tab.click("A♯ minor")
+  tab.click("“Somebody dropped the folders.”")
+  expect announced_parts(tab) == ["Flute part", "Clarinet part", "Horn part", "Saxophone part"]
+
   tab.type("The part on the flute’s stand", "Saxophone part")
-  counts = Instrument.all.map(player => tab.count(css("#stand-{player.name} .announcement")))
-  expect counts == [1, 0, 0, 1]
+  expect announced_parts(tab) == ["Flute part", "Horn part", "Saxophone part"]
+  tab.click("C♯ minor")
+  expect announced_parts(tab) == ["Saxophone part"]
 }
 
 test "the roll's labels and its highlight are in the right places" {

@@ -18,8 +18,9 @@ pub view RangeWarnings(player: Instrument, page: Melody) {
   }
 }
 
-pub view Announcement(of: Part) {
+// `lead` says whose part it is, where that isn't plain from the staff above.
+pub view Announcement(of: Part, lead: Str = "") {
   if wording.announcement(of) is some(text) {
-    <p class="remark announcement"><Icon name={icons.info}/><span>{text}</span></p>
+    <p class="remark announcement"><Icon name={icons.info}/><span>"{lead}{text}"</span></p>
   }
 }
