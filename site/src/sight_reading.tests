@@ -117,14 +117,16 @@ pub fn sight_read(tab: BrowserTab, within: Str) -> List<ReadNote> {
   expect not bar_lines.any(line => heads.any(head => head.is_across(line.x)))
 
   signs = sheet.signs()
-  meter_x = sheet.shapes(".meter")[0].x
-  signature = signs.filter(sign => sign.x < meter_x)
+
+  // The key signature ends at the time signature, or on a later line well before the first note.
+  key_end = sheet.shapes(".meter").first()?.x else heads[0].x - 3.0 * heads[0].width
+  signature = signs.filter(sign => sign.x < key_end)
 
   var notes = List<ReadNote>()
   for i, head in heads {
     step = count_to(head, ledgers)
     bar = bar_lines.count(line => line.x < head.x)
-    own = signs.filter(sign => (if i == 0 { meter_x } else { heads[i - 1].x }) < sign.x < head.x)
+    own = signs.filter(sign => (if i == 0 { key_end } else { heads[i - 1].x }) < sign.x < head.x)
 
     // A sign is level with its note, on the same side of any bar line, and clear of the note
     // before.

@@ -17,6 +17,7 @@ pub view Staff(
   strays: [Stray] = [],
   sounding: Int? = none,
   tilt: F64 = 0.0,
+  has_time_signature: Bool = true,
   children: view() = view() {},
 ) {
   live columns = layout.columns(melody, frame)
@@ -57,10 +58,12 @@ pub view Staff(
     <Lines width={frame.width} bar_lines={@columns.bar_lines}/>
     <Clef/>
     <Signature of={melody.key}/>
-    <g class="meter" transform="translate({frame.time_signature_x()} 0)">
-      <text y="19">"{melody.beats_per_bar}"</text>
-      <text y="39">"4"</text>
-    </g>
+    if has_time_signature {
+      <g class="meter" transform="translate({frame.time_signature_x()} 0)">
+        <text y="19">"{melody.beats_per_bar}"</text>
+        <text y="39">"4"</text>
+      </g>
+    }
     children()
     <g class="notes">
       for i, note in melody.notes key i {

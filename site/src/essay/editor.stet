@@ -104,6 +104,7 @@ view Line(first: Size, end: Size) {
       frame={@frame}
       label="Your tune"
       sounding={playback.position_in([:tune]).map(it => it - first)}
+      has_time_signature={first == 0}
     />
     <NoteHandles
       id="tune"

@@ -1,5 +1,6 @@
 import test_tabs { BrowserTab, css, open_tab, wait }
 import ../reading { read_staff }
+import ../sight_reading { sight_read, written_out }
 import ../sound/listening { QuietSpeaker, last_heard }
 import ../sound/synthesizer { Speaker }
 
@@ -184,6 +185,21 @@ test "a phone gets two lines, and the arrow keys cross from one to the next" {
   expect tab.texts(css("#editor .sounding .name")) == ["F"]
   tab.type("Start from", "Twinkle, Twinkle, Little Star")
   expect tab.count(css("#editor .staff")) == 1
+}
+
+test "on a phone both lines have a clef and a key signature, and only the first has a time signature" {
+  (first, second) = ("#editor .handled:has(+ .handled)", "#editor .handled + .handled")
+  tab = open_tab("/")
+  tab.set_reduced_motion(true)
+  tab.resize(390, 800)
+  expect tab.texts(css("{first} .meter text")) == ["4", "4"]
+  expect tab.count(css("{second} .meter")) == 0
+  expect tab.count(css(".staff:has(.note):not(:has(.meter))")) == 1
+  for line in [first, second] { expect read_staff(tab, line).starts_with("bB4 |") }
+
+  // A sight reader also looks for the clef.
+  expect written_out(sight_read(tab, first)) == "D4 E4 F4 G4 | A4 F4 A4-"
+  expect written_out(sight_read(tab, second)) == "G♯4 E4 G♯4- | G4 E♭4 G4-"
 }
 
 test "the staff shows the rhythm, and the ledger lines that a note needs" {
