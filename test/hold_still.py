@@ -8,6 +8,7 @@ import os
 import random
 import sys
 import time
+from concurrent.futures import ThreadPoolExecutor
 
 sys.dont_write_bytecode = True
 
@@ -153,21 +154,26 @@ CASES = [
 ]
 
 
-def main():
-    runs = list(itertools.product(CASES, [PHONE, DESKTOP], [True, False]))
-    failed = 0
+def complaints_at(size):
+    complaints = []
     with browser_for(os.environ["SITE"]) as browser:
-        for case, size, has_anchoring in runs:
+        for case, has_anchoring in itertools.product(CASES, [True, False]):
             try:
                 with new_reader(browser, size, has_anchoring) as reader:
                     case(reader)
-            except AssertionError as complaint:
-                failed += 1
+            except AssertionError as error:
                 anchoring = "on" if has_anchoring else "off"
-                print(f"{case.__name__}, {size[0]} px wide, anchoring {anchoring}: {complaint}")
+                complaints.append(f"{case.__name__}, {size[0]} px, anchoring {anchoring}: {error}")
+    return complaints
 
-    print(f"{len(runs) - failed} of {len(runs)} visits to the score held still.")
-    return 1 if failed else 0
+
+def main():
+    with ThreadPoolExecutor() as pool:
+        complaints = sum(pool.map(complaints_at, [PHONE, DESKTOP]), [])
+
+    visits = 4 * len(CASES)
+    print(*complaints, f"{visits - len(complaints)} of {visits} visits held still.", sep="\n")
+    return 1 if complaints else 0
 
 
 sys.exit(main())
