@@ -1,6 +1,6 @@
 # Why the Parts Differ
 
-An essay from a sheet music shop, on why a flute, a clarinet, a horn and a saxophone read different notes to make the same sound. It's one web page with no server, written in Stet. Stet's pages are experimental, and this one has been tried only in Chromium.
+An essay from a sheet music shop, on why a flute, a clarinet, a horn and a saxophone read different notes to make the same sound. It's one web page with no server, written in Stet. Stet's pages are experimental, and this one has been tried only in Chromium, with its scroll anchoring on and off. The instruments' pitches and rhythm are checked, but nobody has listened to them.
 
 Turn the sound on, and read down the page:
 
@@ -13,7 +13,7 @@ Turn the sound on, and read down the page:
 To work on it, with Node 22.15 or later, Chromium, and Python 3.10 or later:
 
     stet run --watch       # serves it at http://127.0.0.1:8080
-    stet test --scripts    # runs the tests, and listens to the built page
+    stet test --scripts    # runs the tests, and listens to and watches the built page
     stet test --browser    # also tries 200 made-up tunes, which takes about half an hour
     stet prove             # proves the claims
     stet release           # writes the site to site/dist
@@ -21,14 +21,9 @@ To work on it, with Node 22.15 or later, Chromium, and Python 3.10 or later:
 | In site/src | What it has |
 |-|-|
 | music/ | The rules: pitches, keys, instruments, parts and the reader's tune |
-| engraving/ | Which accidentals are printed, where things go on a staff, and the drawing of it |
+| engraving/ | Which accidentals are printed, where things go on a staff, how wide a name may be, and the drawing of it |
 | sound/ | The tones that a page of music makes, the synthesizer, and what's playing now |
 | essay/ | A file for each chapter, and what they share |
-
-## Questions for the owner
-
-- **Should the reader's tune be kept?** A reload loses it without warning, along with her guesses. The page could keep it on her device, but she'd then come back to her own tune and not the essay's.
-- **Do the instruments sound like themselves?** Their pitches and rhythm are checked, but nobody has listened to them.
 
 ## The rules, and what's proved
 
@@ -38,10 +33,11 @@ These are proved for any melody and key, short of numbers so large that they ove
 - **There and back restores the spelling.** A part transposed back is the original, in its key and in every note, even if it was respelled on the way.
 - **Notes are spelled by interval.** Every note of a part moves by the same number of letters and of semitones, and the keynote moves with them. Unless the part is respelled, that's a major second for the clarinet, a perfect fifth for the horn and a major sixth for the saxophone.
 - **A new key or octave keeps the tune.** Every note moves by one interval. Two names for one key, such as B major and C♭ major, give the same pitches, and a new octave moves them by just an octave. Moving, raising or lowering a single note is only tested.
-- **A simpler key is announced.** A simpler key that sounds the same is found exactly when a part, spelled by interval, would have seven or more sharps or flats. No other part is respelled. That the page shows the announcement, and its words, are only tested.
+- **A simpler key is announced.** A simpler key that sounds the same is found exactly when a part, spelled by interval, would have seven or more sharps or flats. No other part is respelled. That the page shows the announcement, and its words, are only tested. So is the list below the stands, which announces each part that's on any of them once, by name and in the score's order.
 - **Range warnings go by the stated limits.** The notes that are found are just those below an instrument's lowest note or above its highest, each once, in order, and with its place in the tune. The limits themselves, the warning's words and the rings on the staff are only tested.
 - **A printed note reads as it was meant.** A player who goes by the signs of the signature, and by the accidentals since the last bar line, gets the right note. The signature has its signs in the usual order. That no needless accidental is printed is only tested.
 - **Bar lines and ledger lines are given the right places.** On a staff with at least 20 units of room for each note, a bar line falls between two notes just where the bar changes. Ledger lines carry on from the staff as far as the note, and no further. That the page's staves have that room, and are drawn at those places, is only tested.
+- **No note's name touches another.** Given where a staff's names are and how wide, the widths that are chosen leave the required gap between each and the next. A name that has room on both sides keeps its width, and a crowded one still gets its share of the space to one of its neighbors. Measuring the names, that the gap is 2 pixels, and drawing them at those widths are only tested.
 - **Pitches and keys mean what they do on a piano.** Middle C is MIDI note 60, neighboring letters are a tone apart except at E–F and B–C, and a sharp adds a semitone. Each key's signature gives a major or natural minor scale from its keynote. The names that are printed for them are only tested.
 - **Only one thing plays at a time.** Each time that the synthesizer is started, it's first told to stop what it was playing. That it does stop is only tested.
 
@@ -50,6 +46,8 @@ No proof says what a view draws, or which part a button plays. These are the tes
 - **The sound.** test/listen.py taps the built page's buttons and notes in Chromium, and records what reaches the output. From the samples alone it takes down each beat's pitches, to within 10 cents, and whether they're struck or held. It hears each of the five voices alone, a unison, a chord, a wrong part, and a tune that's stopped or replaced, and checks that none clips. It also checks that each control is heard even if it's the first that a finger touches. The recording is made offline, so it says nothing of a real device's delays, or of whether a horn sounds like a horn.
 - **The staves.** site/src/sight_reading.tests plays a staff from where Chromium has put its lines, ledger lines, bar lines, signs and heads, at a desktop's width or a phone's. It knows a shape by its label, so it wouldn't notice a badly drawn sharp or a wrong color.
 - **The chapters together.** site/src/every_staff.tests reshapes a tune and reads every staff that shows it. It works out afresh what each should show, play, ring, name in a warning and announce. It does that for four chosen tunes, and with `--browser` for generated ones.
+- **The score stays still.** The staff or the control that the reader is using stays within 2 pixels of where it is in the window, and her own scrolling is never undone. site/src/holding_still.tests moves notes on all five staves. test/hold_still.py uses the built page's notes and controls at a phone's width and a desktop's, with scroll anchoring on and off, and measures them in every frame.
+- **The names.** site/src/legible_names.tests measures every staff's names in every song, with all the notes raised or lowered, at widths from 360 to 1280 pixels. It sees only the fonts that its browser has.
 - **The rest,** against answers that were worked out by hand: the wording, dragging, touch, keys, undo, guessing, that the buttons which step a note or a guess stay still, and which tones each button asks for.
 
 None of these rules relies on a check at run time.
@@ -61,6 +59,10 @@ None of these rules relies on a check at run time.
 - A part with seven or more sharps or flats is respelled in the simpler key, as a publisher would do. A switch beside the score keeps the strict key on the stands and in the score. Six sharps or flats are left alone.
 - A new key keeps the keynote in the same octave, from C up to B by sound. So going back to a key always gives the same notes, and C♭ major sounds just like B major.
 - A double flat or a triple sharp is squeezed to the width of one sign, so that on a phone it stays clear of the note before it.
+- A name that would come within 2 pixels of its neighbor is squeezed too, and keeps its height. Where a short name is beside a long one, the long one gives way.
+- The score holds still by scrolling the page, so it can't in a window that's tall enough to show the page's end. It holds nothing once the reader has scrolled it out of sight, or has gone on to another chapter's controls.
+- On a narrow screen a longer key signature makes the score's staves a little smaller. So when Ctrl+Z undoes a new key, it's the middle line that's held. The outer ones move by under 2 pixels on a phone, and by up to 2.3 in a window 640 wide.
+- A reload starts afresh, with the essay's tune.
 - The reader changes pitches and not rhythms, from an octave below the keynote to two above it.
 - On a phone, a browser allows no sound until a finger has been lifted. So the first note that she touches sounds when she lets go.
 
