@@ -60,7 +60,7 @@ None of these rules relies on a check at run time.
 - A new key keeps the keynote in the same octave, from C up to B by sound. So going back to a key always gives the same notes, and C♭ major sounds just like B major.
 - A double flat or a triple sharp is squeezed to the width of one sign, so that on a phone it stays clear of the note before it.
 - A name that would come within 2 pixels of its neighbor is squeezed too, and keeps its height. Where a short name is beside a long one, the long one gives way.
-- The score holds still by scrolling the page, so it can't in a window that's tall enough to show the page's end. It holds nothing once the reader has scrolled it out of sight, or has gone on to another chapter's controls.
+- The score holds still by scrolling the page, so it may still move in a window that's tall enough to show the page's end too. It holds nothing once the reader has scrolled it out of sight, or has gone on to another chapter's controls.
 - On a narrow screen a longer key signature makes the score's staves a little smaller. So when Ctrl+Z undoes a new key, it's the middle line that's held. The outer ones move by under 2 pixels on a phone, and by up to 2.3 in a window 640 wide.
 - A reload starts afresh, with the essay's tune.
 - The reader changes pitches and not rhythms, from an octave below the keynote to two above it.

@@ -17,7 +17,7 @@ figure { --portrait-size: 2.4rem; --name-size: 14px; }
 .slip[aria-pressed="true"] { border: 1px solid var(--ink); box-shadow: 0 0 0 1px var(--ink); }
 
 .stands { display: grid; grid-template-columns: repeat(4, minmax(0, 1fr)); gap: 0.75rem; margin: 1.25rem 0; }
-.announcements:has(*) { margin-block: -0.5rem 1.25rem; }
+.announcements { margin-bottom: 1.25rem; }
 .player { display: flex; gap: 0.6rem; align-items: center; margin-bottom: 0.5rem; color: var(--voice); font-weight: 600; }
 
 /* A page keeps the color of the instrument that it was written for. */
