@@ -9,6 +9,7 @@ Turn the sound on, and read down the page:
 - Slide that tune to where you think each player must read it, and check by ear.
 - Hand someone the wrong part, and hear the clash.
 - Change the key or the octave, and see the signatures, the accidentals and the range warnings follow.
+- Say which of twelve instruments you play and what a part says, and find out whether it will do.
 
 To work on it, with Node 22.15 or later, Chromium, and Python 3.10 or later:
 
@@ -24,6 +25,15 @@ To work on it, with Node 22.15 or later, Chromium, and Python 3.10 or later:
 | engraving/ | Which accidentals are printed, where things go on a staff, how wide a name may be, and the drawing of it |
 | sound/ | The tones that a page of music makes, the synthesizer, and what's playing now |
 | essay/ | A file for each chapter, and what they share |
+
+## Whether a part will do
+
+The last chapter knows twelve instruments, and its table gives each one's distance and limits. The other chapters keep to four of them. The reader chooses what she plays and what the part says, and her choices outlast any change to the tune, and Ctrl+Z.
+
+- **The answer** goes by what she'd sound from that part. It's No, with the distance, if that's off and not by whole octaves, and Nearly if it's off by whole octaves. At pitch it's Yes, unless a note is outside her limits.
+- **Look for** names every part that she'd sound at pitch, whatever the tune. **This part suits** names every instrument that would get a Yes from it. Both are in the table's order.
+- **The staves** show the part in her hand, and her own below it unless the first is at pitch. They follow the score's respelling switch, but not Transposed back, and can't be dragged. Both ring and name the notes that are outside *her* limits, and grow to keep every note in view.
+- **Each staff's button** plays it on her instrument, with the piano playing her tune. Changing either choice stops that.
 
 ## The rules, and what's proved
 
