@@ -1,5 +1,5 @@
 import test_tabs { BrowserTab, css, open_tab, wait }
-import ./music/instrument { Instrument }
+import ./music/instrument { quartet }
 
 with test_tabs
 
@@ -8,7 +8,7 @@ test "the real synthesizer plays every instrument without complaint" {
 
   // Asking about layout moves the test to Chromium, which has Web Audio.
   expect not tab.overflows_horizontally(css("html"))
-  for player in Instrument.all { tab.click("Move the melody to the {player.name}") }
+  for player in quartet { tab.click("Move the melody to the {player.name}") }
   wait(4s)
   expect tab.count(css(".sounding")) == 0 and tab.browser_messages().is_empty()
 }

@@ -1,7 +1,7 @@
 // Makes up a tune, a guess and a rehearsal, and then plays every staff on the page from its
 // drawing. The rules are worked out afresh here, with none of the page's arithmetic.
 import test_tabs { BrowserTab, browser_only, css, open_tab }
-import ./music/instrument { Instrument }
+import ./music/instrument { Instrument, quartet }
 import ./music/interval { Semitones }
 import ./music/songbook { Song }
 import ./sight_reading { ReadNote, sight_read }
@@ -143,7 +143,7 @@ fn read_editor(tab: BrowserTab) -> List<ReadNote> {
 fn check_score(tab: BrowserTab, concert: [ReadNote], visit: Visit) {
   expect read(tab, "#line-concert") == concert
   tab.click("Hear all four parts")
-  for player in Instrument.all {
+  for player in quartet {
     line = "#line-{player.name}"
     notes = read(tab, line)
     expect as_drawn(notes) == part_of(concert, player, visit)
@@ -158,7 +158,7 @@ fn check_score(tab: BrowserTab, concert: [ReadNote], visit: Visit) {
   expect_warnings(tab, "#rehearsal", visit.player, wrong_part)
 
   tab.click("Transposed back")
-  for player in Instrument.all { expect read(tab, "#line-{player.name}") == concert }
+  for player in quartet { expect read(tab, "#line-{player.name}") == concert }
 }
 
 fn check_guess(tab: BrowserTab, concert: [ReadNote], visit: Visit) {
@@ -178,11 +178,11 @@ fn check_stands(tab: BrowserTab, concert: [ReadNote], visit: Visit) {
   tab.click("Hear the rehearsal")
 
   // The player's own part has left the room, unless it's the one that she was handed.
-  on_stands = Instrument.all.filter(owner => owner != visit.player or owner == visit.owner)
+  on_stands = quartet.filter(owner => owner != visit.player or owner == visit.owner)
   expect tab.texts(css("#rehearsal .announcement")).map(text => "{text.cut(':').0}")
     == on_stands.filter(owner => is_hard(visit, owner)).map(owner => "{owner.title} part")
 
-  for player in Instrument.all {
+  for player in quartet {
     owner = if player == visit.player { visit.owner } else { player }
     stand = "#stand-{player.name}"
     notes = read(tab, stand)

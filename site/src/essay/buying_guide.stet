@@ -2,7 +2,7 @@
 import fields
 import extra/data_table
 import ./portraits { Portrait }
-import ../music/instrument { Instrument }
+import ../music/instrument { Instrument, quartet }
 import ../music/pitch { Pitch }
 import ./chapter { Chapter }
 
@@ -36,8 +36,7 @@ const columns = [
 ]
 
 pub view BuyingGuide() {
-  live guide =
-    data_table.table(Instrument.all.map(advice_for), advice => advice.player.title, columns)
+  live guide = data_table.table(quartet.map(advice_for), advice => advice.player.title, columns)
 
   <Chapter number={6} title="Before you buy">
     <p>

@@ -4,7 +4,7 @@ import widgets/tabs
 import ../engraving/glyphs { Head }
 import ../engraving/layout { Frame }
 import ../engraving/staff { Staff }
-import ../music/instrument { Instrument }
+import ../music/instrument { Instrument, quartet }
 import ../music/interval { Semitones }
 import ../music/part { Part }
 import ../sound/playback
@@ -26,17 +26,17 @@ data Guess { semitones: Semitones = 0, is_checked: Bool = false }
 data Grip { pointer: Int, y: F64, before: Guess }
 
 var player = Instrument.clarinet
-var guesses = Instrument.all.map(_ => Guess {})
+var guesses = quartet.map(_ => Guess {})
 var grip: Grip? = none
 
-live guess = @guesses[Int(@player)]
+live guess = @guesses[@player.seat()]
 live guessed = part_at(@guess.semitones)
 
 // How far the first note that comes out is from the first note of the tune.
 live miss =
   @player.plays(@guessed.page).notes[0].pitch.height() - draft.settled.notes[0].pitch.height()
 
-live next_unsolved = Instrument.all.first_where(other => not is_solved(other))
+live next_unsolved = quartet.first_where(other => not is_solved(other))
 
 // This has room for every guess, so that the staff stays still while the notes slide.
 live frame = layout.frame_for(
@@ -50,7 +50,7 @@ fn part_at(semitones: Semitones) -> Part {
 }
 
 fn is_solved(who: Instrument) -> Bool {
-  @guesses[Int(who)] == Guess { semitones: who.written_up, is_checked: true }
+  @guesses[who.seat()] == Guess { semitones: who.written_up, is_checked: true }
 }
 
 fn turn_to(next: Instrument) {
@@ -62,12 +62,12 @@ fn turn_to(next: Instrument) {
 fn slide_to(wanted: Int) {
   semitones = wanted.clamp(-12, 12)
   if semitones == @guess.semitones { return }
-  @guesses[Int(@player)] = Guess { semitones }
+  @guesses[@player.seat()] = Guess { semitones }
   playback.stop()
 }
 
 fn check() {
-  @guesses[Int(@player)].is_checked = true
+  @guesses[@player.seat()].is_checked = true
   playback.play(:guess, [
     Stand { voice: :piano, page: draft.settled },
     Stand { voice: :wind(@player), page: @guessed.page },
@@ -89,7 +89,7 @@ fn follow(event: PointerEvent) {
 }
 
 fn put_back() {
-  if @grip.take() is some(canceled) { @guesses[Int(@player)] = canceled.before }
+  if @grip.take() is some(canceled) { @guesses[@player.seat()] = canceled.before }
 }
 
 fn press_key(event: KeyEvent) {
@@ -121,7 +121,7 @@ pub view Guessing() {
         id="guesses"
         class="players"
         aria-label="Players"
-        items={Instrument.all}
+        items={quartet}
         selected={@player}
         on.select={turn_to(value)}
       >

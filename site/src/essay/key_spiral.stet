@@ -1,7 +1,7 @@
 // The circle of fifths, for choosing a key. It's drawn as a spiral, so that two names for one sound
 // lie on the same spoke.
 import math { tau }
-import ../music/instrument { Instrument }
+import ../music/instrument { quartet }
 import ../music/key { Key }
 import ../music/tune { Signature }
 import ./draft
@@ -31,7 +31,7 @@ pub view KeySpiral() {
     <svg viewBox="0 0 100 100" aria-hidden="true"><polyline points={spiral()}/></svg>
     <p class="hub"><b>{@current.name()}</b>{@current.signature_name()}</p>
     for fifths in flattest..=sharpest { <Stop at={Key { ..@current, fifths }}/> }
-    for player in Instrument.all {
+    for player in quartet {
       (x, y) = place_of(F64(draft.part_for(player).page.key.fifths))
       <span class="ring voice-{player.name}" style.left="{x}%" style.top="{y}%"></span>
     }

@@ -1,5 +1,5 @@
 // The first chapter, which shows on a keyboard how far each instrument sounds from what it reads.
-import ../music/instrument { Instrument }
+import ../music/instrument { Instrument, quartet }
 import ../music/interval
 import ../music/key { Key }
 import ../music/melody { Melody, Note }
@@ -39,7 +39,7 @@ fn stand_for(player: Instrument) -> Stand {
 
 fn ask_for(next: Request) {
   @request = next
-  playback.play(:chord, Instrument.all.map(stand_for))
+  playback.play(:chord, quartet.map(stand_for))
 }
 
 fn x_of(note: Pitch) -> Int {
@@ -68,13 +68,13 @@ pub view OneNote() {
           <span class="dot"></span>"reads"<span class="dot filled"></span>"sounds"
         </p>
       </div>
-      for player in Instrument.all { <Lane player={player}/> }
+      for player in quartet { <Lane player={player}/> }
       <div class="lane"><Keyboard/></div>
       <figcaption>
         <p role="status">{@request.outcome}</p>
         <PlayButton
           cue={:chord}
-          stands={Instrument.all.map(stand_for)}
+          stands={quartet.map(stand_for)}
           label="Hear them together"
           class="primary"
         />
@@ -129,7 +129,7 @@ view Lane(player: Instrument) {
 
 // At their far ends a piano's keys are evenly spaced, so they line up with the lanes above.
 view Keyboard() {
-  live pressed = Instrument.all.map(player => player.sounding(written_for(player)).height())
+  live pressed = quartet.map(player => player.sounding(written_for(player)).height())
 
   <svg class="keyboard" viewBox="0 0 {keyboard_width} 84" aria-hidden="true">
     for i in 0..8 {

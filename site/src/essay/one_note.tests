@@ -1,11 +1,11 @@
 import test_tabs { css, open_tab }
-import ../music/instrument { Instrument }
+import ../music/instrument { quartet }
 import ../sound/listening { QuietSpeaker, last_heard }
 import ../sound/synthesizer { Speaker }
 
 with test_tabs, Speaker = QuietSpeaker {}
 
-fn chord() -> List<Int> { Instrument.all.flat_map(player => last_heard(:wind(player))) }
+fn chord() -> List<Int> { quartet.flat_map(player => last_heard(:wind(player))) }
 
 test "a written C comes out as four pitches" {
   tab = open_tab("/")

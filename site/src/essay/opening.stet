@@ -2,7 +2,7 @@
 import icons { Icon }
 import ../engraving/layout { Frame }
 import ../engraving/staff { EmptyStaff, Staff }
-import ../music/instrument { Instrument }
+import ../music/instrument { Instrument, quartet }
 import ../music/melody { Melody }
 import ../music/part
 import ../music/songbook { Song }
@@ -12,7 +12,7 @@ import ./portraits { Portrait }
 import ./screen
 
 const concert = Song.twinkle.tune().melody()
-const last_row = Instrument.all.size - 1
+const last_row = quartet.size - 1
 
 // `row` is where the card was picked up, and `y` is where the pointer was then.
 data Grip { pointer: Int, row: F64, y: F64 }
@@ -24,7 +24,7 @@ var grip: Grip? = none
 // The card leaves a copy on each staff that it has been over.
 var visited = Set.of([Instrument.flute])
 
-live player = Instrument.all[@row.round().to_int_clamped(0, last_row)]
+live player = quartet[@row.round().to_int_clamped(0, last_row)]
 
 // This fits the flute's lowest note and the saxophone's highest, so that the rows are equally tall.
 live frame = Frame {
@@ -63,7 +63,7 @@ fn follow(event: PointerEvent) {
 }
 
 fn put_down(event: PointerEvent) {
-  if @grip?.pointer == event.id { land_on(Int(@player)) }
+  if @grip?.pointer == event.id { land_on(@player.seat()) }
 }
 
 fn put_back(event: PointerEvent) {
@@ -75,9 +75,9 @@ fn put_back(event: PointerEvent) {
 
 fn press_key(event: KeyEvent) {
   match event.key {
-    "ArrowDown" | "ArrowRight" => land_on(Int(@player) + 1)
-    "ArrowUp" | "ArrowLeft" => land_on(Int(@player) - 1)
-    "Enter" | " " => land_on(Int(@player))
+    "ArrowDown" | "ArrowRight" => land_on(@player.seat() + 1)
+    "ArrowUp" | "ArrowLeft" => land_on(@player.seat() - 1)
+    "Enter" | " " => land_on(@player.seat())
     else => return
   }
 
@@ -87,7 +87,7 @@ fn press_key(event: KeyEvent) {
 pub view Opening() {
   <figure id="opening" class="sheet">
     <div class="staves">
-      for reader in Instrument.all { <Row reader={reader}/> }
+      for reader in quartet { <Row reader={reader}/> }
       <Card/>
     </div>
     <Heard/>
@@ -98,10 +98,10 @@ pub view Opening() {
       </p>
       <PlayButton
         cue={:opening_quartet}
-        stands={Instrument.all.map(stand_for)}
+        stands={quartet.map(stand_for)}
         label="Hear all four at once"
         class="primary"
-        on.click={@visited = Set.of(Instrument.all)}
+        on.click={@visited = Set.of(quartet)}
       />
     </figcaption>
   </figure>
@@ -112,7 +112,7 @@ view Row(reader: Instrument) {
     type="button"
     class="plain line voice-{reader.name}"
     aria-label="Move the melody to the {reader.name}"
-    on.click={land_on(Int(reader))}
+    on.click={land_on(reader.seat())}
   >
     <span class="player"><Portrait of={reader}/>{reader.title}</span>
     <span class="music" class.blank={not @visited.has(reader)}>
@@ -143,7 +143,7 @@ view Card() {
     aria-orientation="vertical"
     aria-valuemin="0"
     aria-valuemax={last_row}
-    aria-valuenow={Int(@player)}
+    aria-valuenow={@player.seat()}
     aria-valuetext="{@player.part_name}: {page_for(@player).note_names()}"
     on.pointerdown={pick_up(event)}
     on.pointermove={follow(event)}

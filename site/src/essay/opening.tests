@@ -1,5 +1,5 @@
 import test_tabs { BrowserTab, css, open_tab, wait }
-import ../music/instrument { Instrument }
+import ../music/instrument { quartet }
 import ../reading { read_staff }
 import ../sound/listening { QuietSpeaker, last_heard }
 import ../sound/synthesizer { Speaker }
@@ -51,7 +51,7 @@ test "a click or the arrow keys move the card too, and it stops at the last staf
 test "all four sound the same pitches, which light up in turn until they're stopped" {
   tab = open_tab("/")
   tab.click("Hear all four at once")
-  for reader in Instrument.all { expect last_heard(:wind(reader)) == twinkle }
+  for reader in quartet { expect last_heard(:wind(reader)) == twinkle }
   wait(900ms)
   expect tab.texts(css("#opening button .sounding .name")) == ["G", "A", "D", "E"]
   expect tab.texts(css("#opening .heard .lit text")) == ["G"]

@@ -1,7 +1,7 @@
 // The fourth chapter, in which the reader hands someone the wrong part.
 import ../engraving/layout
 import ../engraving/staff { Staff }
-import ../music/instrument { Instrument }
+import ../music/instrument { Instrument, quartet }
 import ../music/melody { Melody }
 import ../music/part { Part }
 import ../sound/playback { PlayButton }
@@ -21,15 +21,13 @@ table Return | story: Str                                      | parts: List<Ins
   dropped    | "Somebody dropped the folders."                 | [:clarinet, :flute, :saxophone, :horn]
 }
 
-const right_parts: List<Instrument> = Instrument.all.map(player => player)
-
 // Whose part is on each player's stand.
-var handed = right_parts
+var handed = quartet
 
 live stands =
-  Instrument.all.map(player => Stand { voice: :wind(player), page: part_on_stand(player).page })
+  quartet.map(player => Stand { voice: :wind(player), page: part_on_stand(player).page })
 
-live misled = Instrument.all.filter(player => owner_of_stand(player) != player)
+live misled = quartet.filter(player => owner_of_stand(player) != player)
 
 // The stands share a frame, so that they're all the same size.
 live first_bars = @stands.map(stand => first_bar(stand.page))
@@ -44,7 +42,7 @@ live frame = layout.frame_for(
 
 fn first_bar(page: Melody) -> Melody { page.excerpt(0, page.notes.count(note => note.bar == 0)) }
 
-fn owner_of_stand(player: Instrument) -> Instrument { @handed[Int(player)] }
+fn owner_of_stand(player: Instrument) -> Instrument { @handed[player.seat()] }
 
 fn part_on_stand(player: Instrument) -> Part { draft.settled_part_for(owner_of_stand(player)) }
 
@@ -54,7 +52,7 @@ fn hand_out(parts: List<Instrument>) {
 }
 
 fn hand(player: Instrument, owner: Instrument) {
-  @handed[Int(player)] = owner
+  @handed[player.seat()] = owner
   playback.play(:rehearsal, @stands)
 }
 
@@ -86,10 +84,10 @@ pub view Rehearsal() {
         }
       </div>
       <div class="stands">
-        for player in Instrument.all { <MusicStand player={player}/> }
+        for player in quartet { <MusicStand player={player}/> }
       </div>
       <div class="announcements">
-        for owner in Instrument.all {
+        for owner in quartet {
           if @handed.has(owner) {
             <Announcement of={draft.settled_part_for(owner)} lead="{owner.title} part: "/>
           }
@@ -107,14 +105,14 @@ pub view Rehearsal() {
         label="The pitch that each player sounds"
       />
       <div aria-live="polite">
-        for player in Instrument.all {
+        for player in quartet {
           <RangeWarnings player={player} page={part_on_stand(player).page}/>
         }
       </div>
       <figcaption>
         <p role="status">{@outcome}</p>
         <div class="row">
-          <button type="button" disabled={@misled.is_empty()} on.click={hand_out(right_parts)}>
+          <button type="button" disabled={@misled.is_empty()} on.click={hand_out(quartet)}>
             "Put it right"
           </button>
           <PlayButton cue={:rehearsal} stands={@stands} label="Hear the rehearsal" class="primary"/>
@@ -142,7 +140,7 @@ view MusicStand(player: Instrument) {
         value={@owner}
         on.change={hand(player, value)}
       >
-        for choice in Instrument.all { <option value={choice.name}>"{choice.title} part"</option> }
+        for choice in quartet { <option value={choice.name}>"{choice.title} part"</option> }
       </select>
       <Staff
         melody={@page}

@@ -1,5 +1,5 @@
 import test_tabs { BrowserTab, css, open_tab, wait }
-import ../music/instrument { Instrument }
+import ../music/instrument { Instrument, quartet }
 import ../reading { read_staff }
 import ../sound/listening { QuietSpeaker, last_heard }
 import ../sound/synthesizer { Speaker }
@@ -8,7 +8,7 @@ with test_tabs, Speaker = QuietSpeaker {}
 
 fn results(tab: BrowserTab) -> List<Text> { tab.texts(css(".stand .result")) }
 
-fn first_notes() -> List<Int> { Instrument.all.map(player => last_heard(:wind(player))[0]) }
+fn first_notes() -> List<Int> { quartet.map(player => last_heard(:wind(player))[0]) }
 
 // How many rows above the tune's outline each of a player's bars is drawn.
 fn rows_above(tab: BrowserTab, player: Instrument) -> List<Int> {
@@ -24,7 +24,7 @@ fn rows_above(tab: BrowserTab, player: Instrument) -> List<Int> {
 test "with the right parts, everyone sounds the tune" {
   tab = open_tab("/")
   tab.click("Hear the rehearsal")
-  for player in Instrument.all {
+  for player in quartet {
     expect last_heard(:wind(player)) == [62, 64, 65, 67, 69, 65, 69, 68, 64, 68, 67, 63, 67]
   }
 

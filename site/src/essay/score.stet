@@ -2,7 +2,7 @@
 import icons { Icon }
 import ../engraving/layout
 import ../engraving/staff { Staff }
-import ../music/instrument { Instrument, Stray }
+import ../music/instrument { Instrument, Stray, quartet }
 import ../music/interval
 import ../music/melody { Melody }
 import ../music/part { Part }
@@ -23,9 +23,8 @@ const middle_line = ".lines line:nth-child(3)"
 
 var is_transposed_back = false
 
-live signature_room = layout.signature_room(
-  [draft.concert] + Instrument.all.map(player => shown(draft.part_for(player)))
-)
+live signature_room =
+  layout.signature_room([draft.concert] + quartet.map(player => shown(draft.part_for(player))))
 
 fn shown(written: Part) -> Melody {
   if @is_transposed_back { written.transposed_back() } else { written.page }
@@ -46,7 +45,7 @@ pub view Score() {
       <Controls/>
       <div class="staves">
         <ConcertLine/>
-        for player in Instrument.all { <PartLine player={player}/> }
+        for player in quartet { <PartLine player={player}/> }
       </div>
     </figure>
     <p>
@@ -93,7 +92,7 @@ view Controls() {
     </label>
     <PlayButton
       cue={:score}
-      stands={Instrument.all.map(player => draft.stand_for(:wind(player)))}
+      stands={quartet.map(player => draft.stand_for(:wind(player)))}
       label="Hear all four parts"
       class="primary"
     />

@@ -82,7 +82,7 @@ test "in every key, all four parts sound the tune and transpose back to its spel
     tab.click("{keynotes[i]} minor")
     tab.click("Hear all four parts")
     wanted = [0, 2, 3, 5, 7, 3, 7, 6, 2, 6, 5, 1, 5].map(semitones => first + semitones)
-    for player in Instrument.all {
+    for player in quartet {
       expect last_heard(:wind(player)) == wanted[..]
       expect names(tab, player.name) == names(tab, "concert")
     }

@@ -13,6 +13,14 @@ pub table Instrument | title: Str | part_name: Str | written_up: Semitones | low
   saxophone | "Saxophone" | "Alto Saxophone in E♭" | 9 | Pitch(:b, 3, accidental: -1) | Pitch(:f, 6)
 }
 
+// The essay's four players, in the score's order.
+pub const quartet: List<Instrument> = [:flute, :clarinet, :horn, :saxophone]
+
+// A player's place in the quartet, from zero.
+pub fn Instrument.seat(self) -> Size {
+  quartet.find(self) else panic("the {@part_name} isn't in the quartet")
+}
+
 // The interval from what this instrument sounds to what its player reads.
 pub fn Instrument.transposition(self) -> Interval { interval.usual(@written_up) }
 
