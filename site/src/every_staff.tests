@@ -1,8 +1,8 @@
 // Makes up a tune, a guess and a rehearsal, and then plays every staff on the page from its
 // drawing. The rules are worked out afresh here, with none of the page's arithmetic.
 import test_tabs { BrowserTab, browser_only, css, open_tab }
+import ./essay/guess { Slide }
 import ./music/instrument { Instrument, quartet }
-import ./music/interval { Semitones }
 import ./music/songbook { Song }
 import ./sight_reading { ReadNote, sight_read }
 import ./sound/listening { QuietSpeaker, last_heard }
@@ -34,7 +34,7 @@ data Visit {
   changes: Changes = [],
   is_strict: Bool = false,
   player: Instrument,
-  guess: Semitones,
+  guess: Slide,
   owner: Instrument,
 }
 

@@ -5,7 +5,7 @@ import ../engraving/glyphs { Head }
 import ../engraving/layout { Frame }
 import ../engraving/staff { Staff }
 import ../music/instrument { Instrument, quartet }
-import ../music/interval { Semitones }
+import ../music/interval
 import ../music/part { Part }
 import ../sound/playback
 import ../sound/tones { Stand }
@@ -19,8 +19,11 @@ import ./wording
 // A semitone is only about three pixels on the staff, which is too little for a hand to aim at.
 const pixels_a_semitone = 7.0
 
+// The tune slides up to an octave either way.
+pub type Slide = Int where -12 <= it <= 12
+
 // A guess is a distance, so it stays as right or wrong as it was when the tune changes.
-data Guess { semitones: Semitones = 0, is_checked: Bool = false }
+data Guess { semitones: Slide = 0, is_checked: Bool = false }
 
 // `y` is where the pointer went down.
 data Grip { pointer: Int, y: F64, before: Guess }
@@ -45,12 +48,13 @@ live frame = layout.frame_for(
   6,
 )
 
-fn part_at(semitones: Semitones) -> Part {
+fn part_at(semitones: Slide) -> Part {
   part.transpose(draft.settled, interval.usual(semitones), :simpler)
 }
 
 fn is_solved(who: Instrument) -> Bool {
-  @guesses[who.seat()] == Guess { semitones: who.written_up, is_checked: true }
+  theirs = @guesses[who.seat()]
+  theirs.is_checked and theirs.semitones == who.written_up
 }
 
 fn turn_to(next: Instrument) {

@@ -16,7 +16,7 @@ pub fn Interval.plus(self, other: Interval) -> Interval {
 // How many sharps this adds to a key signature, where a flat counts as minus one.
 pub fn Interval.fifths(self) -> Int { 7 * @semitones - 12 * @steps }
 
-// Every distance within an octave, as musicians usually spell it. The index is its semitones.
+// Every distance up to two octaves, as musicians usually spell it. The index is its semitones.
 const usual_spellings: List<(Int, Text)> = [
   (0, "a unison"),
   (1, "a minor second"),
@@ -31,10 +31,22 @@ const usual_spellings: List<(Int, Text)> = [
   (6, "a minor seventh"),
   (6, "a major seventh"),
   (7, "an octave"),
+  (8, "a minor ninth"),
+  (8, "a major ninth"),
+  (9, "a minor tenth"),
+  (9, "a major tenth"),
+  (10, "a perfect eleventh"),
+  (10, "an augmented eleventh"),
+  (11, "a perfect twelfth"),
+  (12, "a minor thirteenth"),
+  (12, "a major thirteenth"),
+  (13, "a minor fourteenth"),
+  (13, "a major fourteenth"),
+  (14, "two octaves"),
 ]
 
-// A distance up or down, of at most an octave.
-pub type Semitones = Int where -12 <= it <= 12
+// A distance up or down, of at most two octaves.
+pub type Semitones = Int where -24 <= it <= 24
 
 pub fn usual(semitones: Semitones) -> Interval {
   claim result.semitones == semitones
@@ -48,8 +60,13 @@ pub fn usual_name(semitones: Semitones) -> Text { usual_spellings[semitones.abs(
 
 expect usual(7).fifths() == 1 and usual(2).fifths() == 2 and usual(-2).fifths() == -2
 expect usual(-9) == Interval { steps: -5, semitones: -9 }
-expect usual_name(-9) == "a major sixth"
+expect usual_name(-9) == "a major sixth" and usual_name(21) == "a major thirteenth"
 
 test "no usual spelling changes a signature by more than six" {
-  expect usual(each(-12..=12)).fifths().abs() <= 6
+  expect usual(each(-24..=24)).fifths().abs() <= 6
+}
+
+test "an interval that's an octave wider is spelled with the same letters" {
+  semitones = each(0..=12)
+  expect usual(semitones + 12) == usual(semitones).plus(usual(12))
 }
