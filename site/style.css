@@ -16,9 +16,11 @@
   --alarm: light-dark(#c2231c, #ff8a7e);
 }
 
-/* Each instrument has one color throughout. None of them is red, which is kept for trouble. */
+/* Each family of instruments has one color throughout. None of them is red, which is kept for trouble. */
 .voice-flute { --voice: light-dark(#146e9c, #6cc1ee); }
+.voice-oboe { --voice: light-dark(#9c3587, #eb9bd9); }
 .voice-clarinet { --voice: light-dark(#7045b5, #c0a2f5); }
+.voice-trumpet { --voice: light-dark(#636d00, #c3cf5a); }
 .voice-horn { --voice: light-dark(#976000, #edb84f); }
 .voice-saxophone { --voice: light-dark(#16754f, #62d0a0); }
 

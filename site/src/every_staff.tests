@@ -14,12 +14,21 @@ with test_tabs, Speaker = QuietSpeaker {}
 data Facts { letters: Int, semitones: Int, sharps: Int, lowest: Int, highest: Int }
 
 table facts_of(player: Instrument) -> Facts {
-  :flute     => Facts { letters: 0, semitones: 0, sharps: 0, lowest: 60, highest: 96 }
-  :clarinet  => Facts { letters: 1, semitones: 2, sharps: 2, lowest: 52, highest: 91 }
-  :horn      => Facts { letters: 4, semitones: 7, sharps: 1, lowest: 54, highest: 84 }
-  :saxophone => Facts { letters: 5, semitones: 9, sharps: 3, lowest: 58, highest: 89 }
+  :piccolo         => Facts { letters: -7, semitones: -12, sharps: 0, lowest: 62, highest: 96 }
+  :flute           => Facts { letters: 0, semitones: 0, sharps: 0, lowest: 60, highest: 96 }
+  :oboe            => Facts { letters: 0, semitones: 0, sharps: 0, lowest: 58, highest: 89 }
+  :e_flat_clarinet => Facts { letters: -2, semitones: -3, sharps: 3, lowest: 52, highest: 91 }
+  :clarinet        => Facts { letters: 1, semitones: 2, sharps: 2, lowest: 52, highest: 91 }
+  :a_clarinet      => Facts { letters: 2, semitones: 3, sharps: -3, lowest: 52, highest: 91 }
+  :trumpet         => Facts { letters: 1, semitones: 2, sharps: 2, lowest: 54, highest: 84 }
+  :horn            => Facts { letters: 4, semitones: 7, sharps: 1, lowest: 54, highest: 84 }
+  :soprano_sax     => Facts { letters: 1, semitones: 2, sharps: 2, lowest: 58, highest: 89 }
+  :saxophone       => Facts { letters: 5, semitones: 9, sharps: 3, lowest: 58, highest: 89 }
+  :tenor_sax       => Facts { letters: 8, semitones: 14, sharps: 2, lowest: 58, highest: 89 }
+  :baritone_sax    => Facts { letters: 12, semitones: 21, sharps: 3, lowest: 57, highest: 89 }
 }
 
+type Player = Instrument where it is :flute | :clarinet | :horn | :saxophone
 type Sharps = Int where -7 <= it <= 7
 type Nudge = Int where -1 <= it <= 1
 type Leap = Int where -4 <= it <= 4
@@ -33,9 +42,9 @@ data Visit {
   octaves: Nudge = 0,
   changes: Changes = [],
   is_strict: Bool = false,
-  player: Instrument,
+  player: Player,
   guess: Slide,
-  owner: Instrument,
+  owner: Player,
 }
 
 fn times(count: Int, step: fn()) {
@@ -57,9 +66,9 @@ fn carry_out(visit: Visit) -> BrowserTab {
   }
 
   if visit.is_strict { tab.click("Respell a part if it has a simpler key") }
-  tab.click(css("#guess [role=tab]", text: visit.player.title))
+  tab.click(css("#guess [role=tab]", text: visit.player.family.title))
   times(visit.guess, () => tab.press_in("Your guess", if visit.guess < 0 { "down" } else { "up" }))
-  tab.type("The part on the {visit.player.name}’s stand", "{visit.owner.title} part")
+  tab.type("The part on the {visit.player.name}’s stand", "{visit.owner.family.title} part")
   tab
 }
 
@@ -180,7 +189,7 @@ fn check_stands(tab: BrowserTab, concert: [ReadNote], visit: Visit) {
   // The player's own part has left the room, unless it's the one that she was handed.
   on_stands = quartet.filter(owner => owner != visit.player or owner == visit.owner)
   expect tab.texts(css("#rehearsal .announcement")).map(text => "{text.cut(':').0}")
-    == on_stands.filter(owner => is_hard(visit, owner)).map(owner => "{owner.title} part")
+    == on_stands.filter(owner => is_hard(visit, owner)).map(owner => "{owner.family.title} part")
 
   for player in quartet {
     owner = if player == visit.player { visit.owner } else { player }

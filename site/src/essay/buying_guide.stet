@@ -36,7 +36,7 @@ const columns = [
 ]
 
 pub view BuyingGuide() {
-  live guide = data_table.table(quartet.map(advice_for), advice => advice.player.title, columns)
+  live guide = data_table.table(quartet.map(advice_for), advice => advice.player.family.title, columns)
 
   <Chapter number={6} title="Before you buy">
     <p>
@@ -49,7 +49,7 @@ pub view BuyingGuide() {
         view cell(advice, field) {
           if field == "player" {
             <span class="player voice-{advice.player.name}">
-              <Portrait of={advice.player}/>{advice.player.title}
+              <Portrait of={advice.player}/>{advice.player.family.title}
             </span>
           } else {
             "{@guide.cell_text(advice, field)}"

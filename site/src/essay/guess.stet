@@ -133,7 +133,7 @@ pub view Guessing() {
           <span class="player voice-{who.name}">
             <Portrait of={who}/>
             <span>
-              {who.title} if is_solved(who) {
+              {who.family.title} if is_solved(who) {
                 <span class="tick" role="img" aria-label="solved">" ✓"</span>
               }
             </span>

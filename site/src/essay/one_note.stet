@@ -100,7 +100,7 @@ view Lane(player: Instrument) {
     aria-label="The {player.name} reads {@written.name()} and sounds {@heard.name()}"
     on.click={playback.play(:one_note(player), [stand_for(player)])}
   >
-    <span class="player"><Portrait of={player}/>{player.title}</span>
+    <span class="player"><Portrait of={player}/>{player.family.title}</span>
     <svg viewBox="0 0 {keyboard_width} 54" aria-hidden="true">
       for semitone in 0..=12 {
         <path class="guide" d="M{semitone * semitone_width + semitone_width / 2} 0v54"/>

@@ -114,7 +114,7 @@ view Row(reader: Instrument) {
     aria-label="Move the melody to the {reader.name}"
     on.click={land_on(reader.seat())}
   >
-    <span class="player"><Portrait of={reader}/>{reader.title}</span>
+    <span class="player"><Portrait of={reader}/>{reader.family.title}</span>
     <span class="music" class.blank={not @visited.has(reader)}>
       if @visited.has(reader) {
         <Staff

@@ -1,11 +1,13 @@
-// Small line drawings of the four instruments, in the color of the text around them.
+// Small line drawings of each family of instruments, in the color of the text around them.
 import ../music/instrument { Instrument }
 
 pub view Portrait(of: Instrument) {
   <svg class="portrait" viewBox="0 0 64 64" aria-hidden="true">
-    match of {
+    match of.family {
       :flute => <Flute/>
+      :oboe => <Oboe/>
       :clarinet => <Clarinet/>
+      :trumpet => <Trumpet/>
       :horn => <Horn/>
       :saxophone => <Saxophone/>
     }
@@ -21,11 +23,32 @@ view Flute() {
   </g>
 }
 
+view Oboe() {
+  <g transform="rotate(-24 32 32)">
+    <path class="body" d="M29.6 10h4.8l1.4 42c2.6 3 1 7 2.8 12H25.4c1.8 -5 0.2 -9 2.8 -12Z"/>
+    <path d="M32 10V2M29.4 13.5h5.2M29 33h6M28.2 52h7.6M37.4 18v10M38.2 36v12M26 30v14"/>
+    <path class="key" d="M30.9 -3h2.2L32 3Z"/>
+    for y in [18, 23, 28, 38, 43, 48] { <circle class="key" cx="32" cy={y} r="0.9"/> }
+  </g>
+}
+
 view Clarinet() {
   <g transform="rotate(32 32 32)">
     <path class="body" d="M31 -2h2l2 9v45c0 6 2 9 5 13H24c3 -4 5 -7 5 -13V7Z"/>
     <path d="M29 7h6M28.4 12h7.2M28.4 32h7.2M28.4 53h7.2M37.6 20v9M26.4 36v11"/>
     for y in [17, 22, 27, 37, 42, 47] { <circle class="key" cx="32" cy={y} r="1.1"/> }
+  </g>
+}
+
+view Trumpet() {
+  <g transform="rotate(-18 32 32)">
+    <path class="body" d="M14 27h26c10 0 17 -3 22 -10v23c-5 -7 -12 -10 -22 -10H14Z"/>
+    <path d="M14 28.5H3M3 28.5l-3 -2.5v5Z"/>
+    <rect x="11" y="30" width="36" height="12" rx="6"/>
+    for x in [22, 28, 34] {
+      <rect class="body" x={x - 2} y="24" width="4" height="22" rx="1"/>
+      <path d="M{x} 24v-5m-2 0h4"/>
+    }
   </g>
 }
 

@@ -89,7 +89,7 @@ pub view Rehearsal() {
       <div class="announcements">
         for owner in quartet {
           if @handed.has(owner) {
-            <Announcement of={draft.settled_part_for(owner)} lead="{owner.title} part: "/>
+            <Announcement of={draft.settled_part_for(owner)} lead="{owner.family.title} part: "/>
           }
         }
       </div>
@@ -133,14 +133,14 @@ view MusicStand(player: Instrument) {
   live tilt = if @error == 0 { 0.0 } else { -1.5 }
 
   <div id="stand-{player.name}" class="stand voice-{player.name}" class.misled={@error != 0}>
-    <div class="player"><Portrait of={player}/>{player.title}</div>
+    <div class="player"><Portrait of={player}/>{player.family.title}</div>
     <div class="page voice-{@owner.name}" style.rotate="{@tilt}deg">
       <select
         aria-label="The part on the {player.name}’s stand"
         value={@owner}
         on.change={hand(player, value)}
       >
-        for choice in quartet { <option value={choice.name}>"{choice.title} part"</option> }
+        for choice in quartet { <option value={choice.name}>"{choice.family.title} part"</option> }
       </select>
       <Staff
         melody={@page}

@@ -1,17 +1,39 @@
-// The four instruments: how far each sounds from what it reads, and what it can play.
+// The twelve instruments: how far each sounds from what it reads, and what it can play.
 import ./interval { Interval, Semitones }
 import ./melody { Melody }
 import ./pitch { Pitch }
 
-// `written_up` is how many semitones above its sound a part is written. The limits are written
-// pitches. They're a capable amateur's, and the page states them beside every warning.
-pub table Instrument | title: Str | part_name: Str | written_up: Semitones | lowest: Pitch
-    | highest: Pitch {
-  flute     | "Flute"     | "Flute"                | 0 | Pitch(:c, 4)                 | Pitch(:c, 7)
-  clarinet  | "Clarinet"  | "Clarinet in B♭"       | 2 | Pitch(:e, 3)                 | Pitch(:g, 6)
-  horn      | "Horn"      | "Horn in F"            | 7 | Pitch(:f, 3, accidental: 1)  | Pitch(:c, 6)
-  saxophone | "Saxophone" | "Alto Saxophone in E♭" | 9 | Pitch(:b, 3, accidental: -1) | Pitch(:f, 6)
+// The instruments of one family share a sound, a picture and a color.
+pub table Family | title: Str {
+  flute          | "Flute"
+  oboe           | "Oboe"
+  clarinet       | "Clarinet"
+  trumpet        | "Trumpet"
+  horn           | "Horn"
+  saxophone      | "Saxophone"
 }
+
+// `written_up` is how many semitones above its sound a part is written. The limits are written
+// pitches. They're a capable amateur's, and the page states them beside every warning. As in the
+// essay's words, a plain `clarinet` is the one in B♭, and a plain `saxophone` is the alto.
+pub table Instrument | family: Family | part_name: Str | written_up: Semitones | lowest: Pitch
+    | highest: Pitch {
+  piccolo         | :flute     | "Piccolo"                  | -12 | Pitch(:d, 4) | Pitch(:c, 7)
+  flute           | :flute     | "Flute"                    | 0   | Pitch(:c, 4) | Pitch(:c, 7)
+  oboe            | :oboe      | "Oboe"                     | 0   | b_flat_3     | Pitch(:f, 6)
+  e_flat_clarinet | :clarinet  | "Clarinet in E♭"           | -3  | Pitch(:e, 3) | Pitch(:g, 6)
+  clarinet        | :clarinet  | "Clarinet in B♭"           | 2   | Pitch(:e, 3) | Pitch(:g, 6)
+  a_clarinet      | :clarinet  | "Clarinet in A"            | 3   | Pitch(:e, 3) | Pitch(:g, 6)
+  trumpet         | :trumpet   | "Trumpet in B♭"            | 2   | f_sharp_3    | Pitch(:c, 6)
+  horn            | :horn      | "Horn in F"                | 7   | f_sharp_3    | Pitch(:c, 6)
+  soprano_sax     | :saxophone | "Soprano Saxophone in B♭"  | 2   | b_flat_3     | Pitch(:f, 6)
+  saxophone       | :saxophone | "Alto Saxophone in E♭"     | 9   | b_flat_3     | Pitch(:f, 6)
+  tenor_sax       | :saxophone | "Tenor Saxophone in B♭"    | 14  | b_flat_3     | Pitch(:f, 6)
+  baritone_sax    | :saxophone | "Baritone Saxophone in E♭" | 21  | Pitch(:a, 3) | Pitch(:f, 6)
+}
+
+const f_sharp_3 = Pitch(:f, 3, accidental: 1)
+const b_flat_3 = Pitch(:b, 3, accidental: -1)
 
 // The essay's four players, in the score's order.
 pub const quartet: List<Instrument> = [:flute, :clarinet, :horn, :saxophone]
@@ -29,12 +51,18 @@ pub fn Instrument.sounding(self, written: Pitch) -> Pitch {
 }
 
 // An instrument is named for the note that it sounds when its player reads C.
-pub proof fn named_for_their_sound() {
-  spec c = Pitch(:c, 5)
-  claim Instrument.flute.sounding(c) == c
-  claim Instrument.clarinet.sounding(c) == Pitch(:b, 4, accidental: -1)
-  claim Instrument.horn.sounding(c) == Pitch(:f, 4)
-  claim Instrument.saxophone.sounding(c) == Pitch(:e, 4, accidental: -1)
+pub proof fn named_for_their_sound(player: Instrument) {
+  claim player.sounding(Pitch(:c, 5)) == match player {
+    :piccolo => Pitch(:c, 6)
+    :flute | :oboe => Pitch(:c, 5)
+    :e_flat_clarinet => Pitch(:e, 5, accidental: -1)
+    :clarinet | :trumpet | :soprano_sax => Pitch(:b, 4, accidental: -1)
+    :a_clarinet => Pitch(:a, 4)
+    :horn => Pitch(:f, 4)
+    :saxophone => Pitch(:e, 4, accidental: -1)
+    :tenor_sax => Pitch(:b, 3, accidental: -1)
+    :baritone_sax => Pitch(:e, 3, accidental: -1)
+  }
 }
 
 // What comes out when this instrument plays from a page, whoever that was written for.

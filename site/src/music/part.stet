@@ -1,5 +1,5 @@
 // The page that one player reads, made from a melody at the pitch that's to be heard.
-import ./instrument { Instrument }
+import ./instrument { Instrument, quartet }
 import ./interval { Interval }
 import ./key { Key }
 import ./melody { Melody }
@@ -45,21 +45,27 @@ pub fn written_for(player: Instrument, concert: Melody, spelling: Spelling) -> P
   transpose(concert, player.transposition(), spelling)
 }
 
-// What the claims on `transpose` come to for each player. A part is written a second, a fifth or a
-// sixth higher, unless it's respelled, and it's announced just when that leads to a hard key.
+// What the claims on `transpose` come to for each player. A part is written at its instrument's
+// interval, unless it's respelled, and it's announced just when that leads to a hard key.
 pub proof fn written_by_interval(player: Instrument, concert: Melody, spelling: Spelling) {
   spec letters = match player {
-    :flute => 0
-    :clarinet => 1
+    :piccolo => -7
+    :e_flat_clarinet => -2
+    :flute | :oboe => 0
+    :clarinet | :trumpet | :soprano_sax => 1
+    :a_clarinet => 2
     :horn => 4
     :saxophone => 5
+    :tenor_sax => 8
+    :baritone_sax => 12
   }
 
   spec sharps = match player {
-    :flute => 0
-    :clarinet => 2
+    :a_clarinet => -3
+    :piccolo | :flute | :oboe => 0
     :horn => 1
-    :saxophone => 3
+    :clarinet | :trumpet | :soprano_sax | :tenor_sax => 2
+    :e_flat_clarinet | :saxophone | :baritone_sax => 3
   }
 
   spec written = written_for(player, concert, spelling)
@@ -89,7 +95,8 @@ pub proof fn there_and_back(player: Instrument, concert: Melody, spelling: Spell
   claim written_for(player, concert, spelling).transposed_back() == concert
 }
 
-// Whoever is handed another instrument's part gets every note wrong, each by the same distance.
+// Whoever is handed another instrument's part is out by the same distance on every note. In the
+// quartet that's never zero, though a trumpet, say, can read a clarinet's part.
 pub proof fn wrong_parts_clash(
   player: Instrument,
   owner: Instrument,
@@ -101,10 +108,10 @@ pub proof fn wrong_parts_clash(
     heard.notes[i].pitch.height() - note.pitch.height() == error(player, owner)
   }
 
-  claim (error(player, owner) == 0) == (player == owner)
+  claim if quartet.has(player) and quartet.has(owner) {
+    (error(player, owner) == 0) == (player == owner)
+  }
 }
 
 // How many semitones too high a player sounds from the part that was written for `owner`.
-pub fn error(player: Instrument, owner: Instrument) -> interval.Semitones {
-  owner.written_up - player.written_up
-}
+pub fn error(player: Instrument, owner: Instrument) -> Int { owner.written_up - player.written_up }

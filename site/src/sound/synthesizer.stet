@@ -13,9 +13,14 @@ pub port Speaker {
 data Timbre { harmonics: List<F64>, attack: F64, level: F64, vibrato: F64 = 0.0, pan: F64 = 0.0 }
 
 fn timbre_of(voice: Voice) -> Timbre {
-  match voice {
-    :piano => Timbre { harmonics: [1.0, 0.45, 0.22, 0.14, 0.07, 0.04], attack: 0.006, level: 0.34 }
-    :wind(:flute) => Timbre {
+  :wind(player) = voice else return Timbre {
+    harmonics: [1.0, 0.45, 0.22, 0.14, 0.07, 0.04],
+    attack: 0.006,
+    level: 0.34,
+  }
+
+  match player.family {
+    :flute => Timbre {
       harmonics: [1.0, 0.32, 0.12, 0.04, 0.02],
       attack: 0.06,
       level: 0.17,
@@ -23,20 +28,37 @@ fn timbre_of(voice: Voice) -> Timbre {
       pan: -0.45,
     }
 
+    // An oboe's overtones are stronger than its fundamental, which makes it sound nasal.
+    :oboe => Timbre {
+      harmonics: [0.5, 0.7, 1.0, 0.75, 0.3, 0.32, 0.2, 0.1, 0.06],
+      attack: 0.025,
+      level: 0.19,
+      vibrato: 6.0,
+      pan: -0.3,
+    }
+
     // A clarinet's straight bore favors the odd harmonics, which makes it sound hollow.
-    :wind(:clarinet) => Timbre {
+    :clarinet => Timbre {
       harmonics: [1.0, 0.04, 0.66, 0.06, 0.38, 0.05, 0.17, 0.03, 0.07],
       attack: 0.035,
       level: 0.15,
       pan: -0.15,
     }
-    :wind(:horn) => Timbre {
+
+    // A trumpet's overtones fall away slowly, which makes it sound bright.
+    :trumpet => Timbre {
+      harmonics: [0.85, 1.0, 0.9, 0.78, 0.66, 0.52, 0.4, 0.3, 0.22, 0.15, 0.1, 0.06],
+      attack: 0.02,
+      level: 0.22,
+      pan: 0.3,
+    }
+    :horn => Timbre {
       harmonics: [1.0, 0.72, 0.42, 0.22, 0.11, 0.05, 0.02],
       attack: 0.07,
       level: 0.2,
       pan: 0.15,
     }
-    :wind(:saxophone) => Timbre {
+    :saxophone => Timbre {
       harmonics: [1.0, 0.8, 0.55, 0.6, 0.38, 0.34, 0.2, 0.16, 0.1, 0.07, 0.05],
       attack: 0.03,
       level: 0.2,
