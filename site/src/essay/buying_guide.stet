@@ -2,13 +2,14 @@
 import fields
 import extra/data_table
 import ./portraits { Portrait }
-import ../music/instrument { Instrument, quartet }
+import ../music/instrument { Instrument }
 import ../music/pitch { Pitch }
 import ./chapter { Chapter }
+import ./wording
 
 data Advice {
   player: Instrument,
-  marked: Text,
+  sounds: Text,
   c_sounds: Text,
   written_range: Text,
   heard_range: Text,
@@ -20,7 +21,7 @@ fn advice_for(player: Instrument) -> Advice {
   (lowest, highest) = (player.lowest, player.highest)
   Advice {
     player,
-    marked: player.part_name,
+    sounds: wording.how_it_sounds(player),
     c_sounds: player.sounding(Pitch(:c, 5)).name(),
     written_range: "{lowest.full_name()} to {highest.full_name()}",
     heard_range: "{player.sounding(lowest).full_name()} to {player.sounding(highest).full_name()}",
@@ -28,15 +29,16 @@ fn advice_for(player: Instrument) -> Advice {
 }
 
 const columns = [
-  data_table.column("player", "You play", sortable: false),
-  data_table.column("marked", "Look for", sortable: false),
+  data_table.column("player", "Instrument", sortable: false),
+  data_table.column("sounds", "Sounds", sortable: false),
   data_table.column("c_sounds", "Written C sounds", sortable: false),
   data_table.column("written_range", "Range as written", sortable: false),
   data_table.column("heard_range", "Range as heard", sortable: false),
 ]
 
 pub view BuyingGuide() {
-  live guide = data_table.table(quartet.map(advice_for), advice => advice.player.family.title, columns)
+  live guide =
+    data_table.table(Instrument.all.map(advice_for), advice => advice.player.part_name, columns)
 
   <Chapter number={6} title="Before you buy">
     <p>
@@ -45,11 +47,11 @@ pub view BuyingGuide() {
       "needs a different part from the ones here."
     </p>
     <figure id="buying-guide" class="sheet">
-      <data_table.Table table={@guide} label="Which part to buy">
+      <data_table.Table table={@guide} label="Which part to buy" cards={false} class="facts">
         view cell(advice, field) {
           if field == "player" {
-            <span class="player voice-{advice.player.name}">
-              <Portrait of={advice.player}/>{advice.player.family.title}
+            <span class="player voice-{advice.player.family.name}">
+              <Portrait of={advice.player}/>{advice.player.part_name}
             </span>
           } else {
             "{@guide.cell_text(advice, field)}"

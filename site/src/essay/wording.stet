@@ -1,5 +1,6 @@
 // The sentences that the page works out, kept apart from the views so that they're quick to test.
 import ../music/instrument { Instrument, Side, Stray }
+import ../music/interval
 import ../music/melody { Melody }
 import ../music/part { Part }
 
@@ -12,6 +13,12 @@ pub fn listed(items: [Text]) -> Text {
 // Such as "2 semitones too low".
 pub fn miss(semitones: Int) -> Text {
   "{semitones.abs().with_noun("semitone", "semitones")} too {if semitones < 0 { "low" } else { "high" }}"
+}
+
+// Such as "a major ninth lower".
+pub fn how_it_sounds(player: Instrument) -> Text {
+  if player.written_up == 0 { return "as written" }
+  "{interval.usual_name(player.written_up)} {if player.written_up > 0 { "lower" } else { "higher" }}"
 }
 
 pub fn announcement(of: Part) -> Text? {
