@@ -3,6 +3,7 @@ import ../music/instrument { Instrument, Side, Stray }
 import ../music/interval
 import ../music/melody { Melody }
 import ../music/part { Part }
+import ../music/verdict { Verdict }
 
 // Such as "a, b and c".
 pub fn listed(items: [Text]) -> Text {
@@ -12,7 +13,20 @@ pub fn listed(items: [Text]) -> Text {
 
 // Such as "2 semitones too low".
 pub fn miss(semitones: Int) -> Text {
-  "{semitones.abs().with_noun("semitone", "semitones")} too {if semitones < 0 { "low" } else { "high" }}"
+  "{semitones.abs().with_noun("semitone", "semitones")} {too_far(semitones)}"
+}
+
+fn too_far(distance: Int) -> Str {
+  if distance < 0 { "too low" } else { "too high" }
+}
+
+pub fn answer(given: Verdict) -> Text {
+  match given {
+    :wrong_key(semitones) => "No. It sounds {miss(semitones)}."
+    :wrong_octave(count) => "Nearly. It’s in the right key, but sounds {interval.usual_name(12 * count)} {too_far(count)}."
+    :out_of_range => "It’s at the right pitch, but this tune goes out of your range."
+    :yes => "Yes. It sounds just as it should."
+  }
 }
 
 // Such as "a major ninth lower".

@@ -18,3 +18,10 @@ test "an announcement names both keys, and says which one is shown" {
     == "Spelled by interval, this is C♯ major, with 7 sharps. It would be simpler in D♭ major, which sounds the same and has 5 flats."
   expect announcement(part.written_for(:horn, in_b, :simpler)) is none
 }
+
+test "an answer gives the distance and its direction" {
+  expect answer(:wrong_key(-13)) == "No. It sounds 13 semitones too low."
+  expect answer(:wrong_octave(1)) == "Nearly. It’s in the right key, but sounds an octave too high."
+  expect answer(:wrong_octave(-2))
+    == "Nearly. It’s in the right key, but sounds two octaves too low."
+}

@@ -1,6 +1,7 @@
 import ./instrument { Instrument }
 import ./part
 import ./songbook { Song }
+import ./verdict
 
 const elise = Song.fur_elise.tune()
 
@@ -25,7 +26,7 @@ test "a note stops an octave below the keynote, and two octaves above it" {
 }
 
 // The proofs speak only of calls that return, so this shows that they do for the page's tunes.
-test "every note that the reader can make has a part for every player" (
+test "every note that the reader can make has a part and a verdict for every player" (
   signature: Signature,
   mode: Mode,
   octave: Octave,
@@ -39,5 +40,7 @@ test "every note that the reader can make has a part for every player" (
     strict = part.written_for(player, concert, :strict)
     expect simpler.transposed_back() == concert and strict.transposed_back() == concert
     expect simpler.page.notes[0].pitch.accidental.abs() <= 2
+    expect verdict.players_suited(player, concert).has(player)
+      == player.strays(simpler.page).is_empty()
   }
 }

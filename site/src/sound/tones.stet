@@ -2,6 +2,7 @@
 import ../music/instrument { Instrument }
 import ../music/melody { Melody }
 import ../music/part { Spelling }
+import ../music/verdict
 
 pub const beat = 400ms
 
@@ -58,6 +59,40 @@ pub proof fn wrong_parts_keep_time(
 ) {
   spec stand = Stand { voice: :wind(player), page: part.written_for(owner, concert, spelling).page }
   claim follows(stand.tones(), :wind(player), concert, part.error(player, owner))
+}
+
+// She's told Yes exactly when she'd sound every note at its own pitch and octave, within her
+// limits. Every tune has a note, and without one there would be nothing to get wrong.
+pub proof fn yes_means_the_tune(
+  player: Instrument,
+  owner: Instrument,
+  concert: Melody,
+  spelling: Spelling,
+) {
+  require concert.notes.size > 0
+
+  spec page = part.written_for(owner, concert, spelling).page
+  spec heard = Stand { voice: :wind(player), page }.tones()
+  claim (verdict.on_part(player, owner, concert) == :yes) == every i, note in concert.notes {
+    heard[i].height == note.pitch.height()
+      and player.lowest.height() <= page.notes[i].pitch.height() <= player.highest.height()
+  }
+}
+
+// Whatever distance a verdict gives is the one that she hears, on every note.
+pub proof fn verdicts_are_heard(
+  player: Instrument,
+  owner: Instrument,
+  concert: Melody,
+  spelling: Spelling,
+) {
+  spec voice = Voice.wind(player)
+  spec heard = Stand { voice, page: part.written_for(owner, concert, spelling).page }.tones()
+  claim match verdict.on_part(player, owner, concert) {
+    :wrong_key(semitones) => semitones % 12 != 0 and follows(heard, voice, concert, semitones)
+    :wrong_octave(octaves) => octaves != 0 and follows(heard, voice, concert, 12 * octaves)
+    :out_of_range | :yes => follows(heard, voice, concert, 0)
+  }
 }
 
 // Equal temperament, with the A above middle C at 440 Hz.
