@@ -1,10 +1,11 @@
-// The last chapter, which says what to look for on a part and states each instrument's range.
+// The last chapter, which says whether a part will do and states each instrument's range.
 import fields
 import extra/data_table
 import ./portraits { Portrait }
 import ../music/instrument { Instrument }
 import ../music/pitch { Pitch }
 import ./chapter { Chapter }
+import ./part_check { PartCheck }
 import ./wording
 
 data Advice {
@@ -43,8 +44,16 @@ pub view BuyingGuide() {
   <Chapter number={6} title="Before you buy">
     <p>
       "The title on the cover won’t tell you whose part it is. Look at the top left corner of the first page, "
-      "and check both the instrument and the letter after it. A clarinet in A, or a tenor saxophone in B♭, "
-      "needs a different part from the ones here."
+      "and check both the instrument and the letter after it. The letter alone isn’t enough: a trumpet in B♭ "
+      "can often borrow a B♭ clarinet’s part, but a tenor saxophone in B♭ would sound it an octave too low."
+    </p>
+    <p>
+      "Tell us what you play and what the part says, and we’ll try it with your tune as it now stands."
+    </p>
+    <PartCheck/>
+    <p>
+      "Here are all twelve. Instruments that sound the same distance from what’s written can share a part, "
+      "so long as its notes are within the player’s range."
     </p>
     <figure id="buying-guide" class="sheet">
       <data_table.Table table={@guide} label="Which part to buy" cards={false} class="facts">
