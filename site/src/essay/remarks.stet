@@ -5,15 +5,16 @@ import ../music/melody { Melody }
 import ../music/part { Part }
 import ./wording
 
-pub view Remarks(player: Instrument, reading: Part) {
+pub view Remarks(player: Instrument, reading: Part, called: Str? = none) {
   <div aria-live="polite">
     <Announcement of={reading}/>
-    <RangeWarnings player={player} page={reading.page}/>
+    <RangeWarnings player={player} page={reading.page} called={called}/>
   </div>
 }
 
-pub view RangeWarnings(player: Instrument, page: Melody) {
-  for text in wording.range_warnings(player, page) {
+// Unless it's `called` something else, the instrument has its short name, such as "horn".
+pub view RangeWarnings(player: Instrument, page: Melody, called: Str? = none) {
+  for text in wording.range_warnings(player, called else player.name, page) {
     <p class="remark range-warning"><Icon name={icons.triangle_alert}/><span>{text}</span></p>
   }
 }

@@ -169,8 +169,7 @@ view Music(
   voice: Voice,
   strays: List<Stray> = [],
 ) {
-  live width = if screen.is_narrow { 490 + @signature_room * layout.sign_width } else { 680 }
-  live frame = layout.frame_for([settled], @width, @signature_room)
+  live frame = layout.frame_for([settled], screen.staff_width(@signature_room), @signature_room)
 
   <div class="handled" on.pointermove={if draft.is_held_by(event.id) { steady.hold() }}>
     <Staff

@@ -47,21 +47,25 @@ pub fn announcement(of: Part) -> Text? {
 }
 
 // A sentence for the notes that are too low, and one for those that are too high, if there are any.
-pub fn range_warnings(player: Instrument, page: Melody) -> List<Text> {
+// `called` is the instrument's name in them.
+pub fn range_warnings(player: Instrument, called: Str, page: Melody) -> List<Text> {
   strays = player.strays(page)
   var warnings = List<Text>()
   for side in Side.all {
     found = strays.filter(stray => stray.side == side)
-    if not found.is_empty() { warnings.push(warning(player, side, name_strays(found))) }
+    if not found.is_empty() {
+      warnings.push(warning(player, called, side, name_strays(found)))
+    }
   }
 
   warnings
 }
 
-fn warning(player: Instrument, side: Side, notes: Str) -> Text {
+fn warning(player: Instrument, called: Str, side: Side, notes: Str) -> Text {
   match side {
-    :below => "Too low for the {player.name}: {notes}. Its lowest written note is {player.lowest.full_name()}."
-    :above => "Too high for the {player.name}: {notes}. Its highest written note is {player.highest.full_name()}."
+    :below =>
+      "Too low for the {called}: {notes}. Its lowest written note is {player.lowest.full_name()}."
+    :above => "Too high for the {called}: {notes}. Its highest written note is {player.highest.full_name()}."
   }
 }
 
