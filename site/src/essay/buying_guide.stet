@@ -48,7 +48,8 @@ pub view BuyingGuide() {
       "can often borrow a B♭ clarinet’s part, but a tenor saxophone in B♭ would sound it an octave too low."
     </p>
     <p>
-      "Tell us what you play and what the part says, and we’ll try it with your tune as it now stands."
+      "Tell us what you play and what the part says, and we’ll try it with your tune as it now stands. "
+      "You can hear each part on your own instrument, with a piano playing the tune as it should sound."
     </p>
     <PartCheck/>
     <p>

@@ -3,6 +3,8 @@ import ../engraving/layout
 import ../engraving/staff { Staff }
 import ../music/instrument { Instrument }
 import ../music/verdict
+import ../sound/playback { Cue, PlayButton }
+import ../sound/tones { Stand }
 import ./draft
 import ./portraits { Portrait }
 import ./remarks { Remarks }
@@ -20,6 +22,13 @@ live suited = verdict.players_suited(@owner, draft.settled)
 live signature_room =
   layout.signature_room([@owner, @player].map(it => draft.settled_part_for(it).page))
 
+// This figure's sound would no longer match it, but another chapter's can go on.
+fn choose(next_player: Instrument, next_owner: Instrument) {
+  if playback.position_in([:part_in_hand, :part_needed]) is not none { playback.stop() }
+  @player = next_player
+  @owner = next_owner
+}
+
 fn named(instruments: [Instrument]) -> Text {
   wording.listed(instruments.map(it => Text(it.part_name)))
 }
@@ -27,8 +36,8 @@ fn named(instruments: [Instrument]) -> Text {
 pub view PartCheck() {
   <figure id="part-check" class="sheet">
     <div class="choices">
-      <Choice label="I play" chosen={@player} on.choose={@player = value}/>
-      <Choice label="The part says" chosen={@owner} on.choose={@owner = value}/>
+      <Choice label="I play" chosen={@player} on.choose={choose(value, @owner)}/>
+      <Choice label="The part says" chosen={@owner} on.choose={choose(@player, value)}/>
     </div>
     <p class="answer" class.will-do={@answer == :yes} role="status">{wording.answer(@answer)}</p>
     <dl>
@@ -40,9 +49,19 @@ pub view PartCheck() {
       </dd>
     </dl>
     <p class="aside">"In a band set, another instrument’s part may carry a different line."</p>
-    <PartLine id="part-in-hand" title="The part in your hand" written_for={@owner}/>
+    <PartLine
+      id="part-in-hand"
+      title="The part in your hand"
+      written_for={@owner}
+      cue={:part_in_hand}
+    />
     if @answer is :wrong_key(_) | :wrong_octave(_) {
-      <PartLine id="part-needed" title="The part you need" written_for={@player}/>
+      <PartLine
+        id="part-needed"
+        title="The part you need"
+        written_for={@player}
+        cue={:part_needed}
+      />
     }
   </figure>
 }
@@ -59,8 +78,8 @@ view Choice(label: Str, chosen: Instrument, on.choose: Instrument) {
   </div>
 }
 
-// Whoever the part was written for, it's her limits that count.
-view PartLine(id: HtmlName, title: Str, written_for: Instrument) {
+// Whoever the part was written for, it's played on her instrument and held to her limits.
+view PartLine(id: HtmlName, title: Str, written_for: Instrument, cue: Cue) {
   live reading = draft.settled_part_for(written_for)
   live page = @reading.page
   live frame = layout.frame_for([@page], screen.staff_width(@signature_room), @signature_room)
@@ -71,8 +90,24 @@ view PartLine(id: HtmlName, title: Str, written_for: Instrument) {
         <b>{title}</b>
         <span class="key-name">"{@page.key.name()}, {@page.key.signature_name()}"</span>
       </p>
+      <PlayButton
+        cue={cue}
+        stands={[
+          Stand { voice: :wind(@player), page: @page },
+          Stand { voice: :piano, page: draft.settled },
+        ]}
+        label="Hear"
+        aria-label="Hear {title.lower_ascii()}"
+        class="small"
+      />
     </div>
-    <Staff melody={@page} frame={@frame} label={title} strays={@player.strays(@page)}/>
+    <Staff
+      melody={@page}
+      frame={@frame}
+      label={title}
+      strays={@player.strays(@page)}
+      sounding={playback.position_in([cue])}
+    />
     <Remarks player={@player} reading={@reading} called={@player.part_name}/>
   </div>
 }

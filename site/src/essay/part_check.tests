@@ -1,7 +1,7 @@
-import test_tabs { BrowserTab, css, open_tab }
+import test_tabs { BrowserTab, css, open_tab, wait }
 import ../reading { read_staff }
 import ../sight_reading { sight_read, written_out }
-import ../sound/listening { QuietSpeaker }
+import ../sound/listening { QuietSpeaker, last_heard }
 import ../sound/synthesizer { Speaker }
 
 with test_tabs, Speaker = QuietSpeaker {}
@@ -15,6 +15,10 @@ const respelling = "Respell a part if it has a simpler key"
 
 const in_hand = "#part-in-hand"
 const needed = "#part-needed"
+
+const hear_in_hand = "Hear the part in your hand"
+const hear_needed = "Hear the part you need"
+const tune: List<Int> = [62, 64, 65, 67, 69, 65, 69, 68, 64, 68, 67, 63, 67]
 
 fn open_with(player: Str, owner: Str) -> BrowserTab {
   tab = open_tab("/")
@@ -126,12 +130,18 @@ test "an A clarinet's part of eight flats follows the respelling switch, and is 
   expect answer_in(tab) == yes and keys(tab) == ["C♯ minor, 4 sharps"]
   expect played(tab, in_hand) == "C♯5 D♯5 E5 F♯5 | G♯5 E5 G♯5- | F♯♯5 D♯5 F♯♯5- | F♯5 D5 F♯5-"
   expect remarks(tab) == ["{strict} It’s respelled here in {simpler}"]
+  tab.click(hear_in_hand)
+  expect last_heard(:wind(:a_clarinet)) == tune.map(height => height + 8)
+  tab.click(hear_in_hand)
 
   tab.click(respelling)
   expect answer_in(tab) == yes and keys(tab) == ["D♭ minor, 8 flats"]
   expect read_staff(tab, in_hand).starts_with("bbB4 bE5 bA4 bD5 bG4 bC5 bF4 |")
   expect played(tab, in_hand) == "D♭5 E♭5 F♭5 G♭5 | A♭5 F♭5 A♭5- | G5 E♭5 G5- | G♭5 E♭♭5 G♭5-"
   expect remarks(tab) == ["{strict} It would be simpler in {simpler}"]
+  tab.click(hear_in_hand)
+  expect Speaker.play.calls.size == 2
+    and last_heard(:wind(:a_clarinet)) == tune.map(height => height + 8)
 }
 
 test "the notes can't be dragged, and Transposed back leaves them alone" {
@@ -156,4 +166,38 @@ test "the choices outlast any change to the tune, and Ctrl+Z undoes only the tun
   tab.type("The part says", "Oboe")
   for _ in 0..6 { tab.press_in("The part says", "ctrl+z") }
   expect tab.is_disabled("Undo") and choices(tab) == ["oboe", "oboe"] and answer_in(tab) == yes
+}
+
+test "each button plays its staff on her instrument against the piano, and lights its notes" {
+  tab = open_tab("/")
+  tab.click(hear_in_hand)
+  expect last_heard(:wind(:clarinet)) == tune.map(height => height + 1)
+    and last_heard(:piano) == tune
+  wait(1s)
+  expect tab.texts(css(".sounding .name")) == ["A♭"] and tab.count(css("{in_hand} .sounding")) == 1
+
+  tab.click(hear_needed)
+  expect last_heard(:wind(:clarinet)) == tune and last_heard(:piano) == tune
+  expect tab.texts(css(".sounding .name")) == ["E"] and tab.count(css("{needed} .sounding")) == 1
+}
+
+test "changing either choice stops either staff's sound" {
+  (button, first) = each((hear_in_hand, 50), (hear_needed, 62))
+  tab = open_with("Tenor Saxophone in B♭", "Clarinet in B♭")
+  tab.click(button)
+  expect last_heard(:wind(:tenor_sax))[0] == first and last_heard(:piano)[0] == 62
+  wait(1s)
+  silences = Speaker.silence.calls.size
+
+  tab.type(each("The part says", "I play"), "Alto Saxophone in E♭")
+  expect Speaker.silence.calls.size == silences + 1 and Speaker.play.calls.size == 1
+  wait(1s)
+  expect tab.count(css(".sounding, #part-check [aria-pressed=true]")) == 0
+}
+
+test "a new choice leaves another chapter's sound alone" {
+  tab = open_tab("/")
+  tab.click("Hear Flute")
+  tab.type("I play", "Oboe")
+  expect tab.count(css("#line-flute .sounding")) == 1
 }

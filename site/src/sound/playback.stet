@@ -16,6 +16,8 @@ pub type Cue =
   | rehearsal
   | score
   | solo(Voice)
+  | part_in_hand
+  | part_needed
 
 // `position` is the note that's sounding.
 data Progress { cue: Cue, position: Int }
