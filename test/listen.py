@@ -18,6 +18,15 @@ RECORDER = pathlib.Path(__file__).with_name("recorder.js").read_text()
 # MIDI numbers, with a word for each beat. Each ends with a rest, to show that the sound stops.
 MOUNTAIN_KING = "62 64 65 67 69 65 69 - 68 64 68 - 67 63 67 - ."
 TWINKLE = "60 60 67 67 69 69 67 - ."
+IN_HAND, NEEDED = "Hear the part in your hand", "Hear the part you need"
+
+
+def against_piano(semitones, tune=MOUNTAIN_KING):
+    """The tune, with a second voice this far above it."""
+    def both(word):
+        return "+".join(map(str, sorted([int(word), int(word) + semitones])))
+    return " ".join(both(word) if word.isdigit() else word for word in tune.split())
+
 
 # Each case has the buttons to press, and what should be heard. A button that's paired with a number
 # is pressed after that many beats, and the others are pressed at the start.
@@ -43,6 +52,22 @@ CASES = [
     # A second press stops a tune, and another button takes over from it.
     (["Hear Flute", (2, "Hear Flute")], "62 64 . . ."),
     (["Hear Flute", (2, "Move the melody to the horn")], "62 64 " + TWINKLE),
+    # The part in her hand is off by the distance that the last chapter states, and her own isn't.
+    ([IN_HAND], against_piano(1)),
+    ([NEEDED], MOUNTAIN_KING),
+    (["I play: Oboe", IN_HAND], against_piano(3)),
+    (["I play: Trumpet in B♭", "The part says: Horn in F", IN_HAND], against_piano(5)),
+    (["I play: Piccolo", "The part says: Baritone Saxophone in E♭", IN_HAND], against_piano(33)),
+    # The piano is hidden by the overtones of a tenor that's an octave low. A new choice stops both.
+    (
+        [
+            "I play: Tenor Saxophone in B♭",
+            "The part says: Clarinet in B♭",
+            IN_HAND,
+            (2, "The part says: Alto Saxophone in E♭"),
+        ],
+        "50 52 . . .",
+    ),
 ]
 
 
