@@ -1,7 +1,8 @@
-// Makes up a tune, a guess and a rehearsal, and then plays every staff on the page from its
-// drawing. The rules are worked out afresh here, with none of the page's arithmetic.
+// Makes up a tune, a guess, a rehearsal and a purchase, and then plays every staff on the page from
+// its drawing. The rules are worked out afresh here, with none of the page's arithmetic.
 import test_tabs { BrowserTab, browser_only, css, open_tab }
 import ./essay/guess { Slide }
+import ./essay/wording { listed }
 import ./music/instrument { Instrument, quartet }
 import ./music/songbook { Song }
 import ./sight_reading { ReadNote, sight_read }
@@ -45,6 +46,8 @@ data Visit {
   player: Player,
   guess: Slide,
   owner: Player,
+  customer: Instrument,
+  bought: Instrument,
 }
 
 fn times(count: Int, step: fn()) {
@@ -69,6 +72,8 @@ fn carry_out(visit: Visit) -> BrowserTab {
   tab.click(css("#guess [role=tab]", text: visit.player.family.title))
   times(visit.guess, () => tab.press_in("Your guess", if visit.guess < 0 { "down" } else { "up" }))
   tab.type("The part on the {visit.player.name}’s stand", "{visit.owner.family.title} part")
+  tab.type("I play", visit.customer.part_name)
+  tab.type("The part says", visit.bought.part_name)
   tab
 }
 
@@ -126,7 +131,13 @@ fn named_in(warning: Str) -> List<Text> {
   named
 }
 
-fn expect_warnings(tab: BrowserTab, within: Str, player: Instrument, notes: [ReadNote]) {
+fn expect_warnings(
+  tab: BrowserTab,
+  within: Str,
+  player: Instrument,
+  notes: [ReadNote],
+  called: Str? = none,
+) {
   var past_limits = List<Text>()
   for i, note in notes {
     if note.height() < facts_of(player).lowest {
@@ -138,7 +149,8 @@ fn expect_warnings(tab: BrowserTab, within: Str, player: Instrument, notes: [Rea
     }
   }
 
-  warnings = tab.texts(css("{within} .range-warning", showing: "for the {player.name}:"))
+  warnings =
+    tab.texts(css("{within} .range-warning", showing: "for the {called else player.name}:"))
   expect warnings.flat_map(warning => named_in(warning)).sorted() == past_limits.sorted()
 }
 
@@ -203,6 +215,57 @@ fn check_stands(tab: BrowserTab, concert: [ReadNote], visit: Visit) {
   }
 }
 
+fn gets_a_yes(player: Instrument, owner: Instrument, concert: [ReadNote]) -> Bool {
+  facts = facts_of(player)
+  concert.all(note => {
+    written = note.height() + facts_of(owner).semitones
+    written - facts.semitones == note.height() and facts.lowest <= written <= facts.highest
+  })
+}
+
+fn expect_answer(tab: BrowserTab, player: Instrument, owner: Instrument, concert: [ReadNote]) {
+  error = facts_of(owner).semitones - facts_of(player).semitones
+  side = if error > 0 { "high" } else { "low" }
+  answer = match error.abs() {
+    0 if gets_a_yes(player, owner, concert) => "Yes. It sounds just as it should."
+    0 => "It’s at the right pitch, but this tune goes out of your range."
+    1 => "No. It sounds 1 semitone too {side}."
+    12 => "Nearly. It’s in the right key, but sounds an octave too {side}."
+    24 => "Nearly. It’s in the right key, but sounds two octaves too {side}."
+    else => "No. It sounds {error.abs()} semitones too {side}."
+  }
+
+  at_pitch = Instrument.all.filter(it => facts_of(it).semitones == facts_of(player).semitones)
+  suited = Instrument.all.filter(it => gets_a_yes(it, owner, concert))
+  expect tab.texts(css("#part-check :is(.answer, dd)")) == [
+    answer,
+    listed(at_pitch.map(it => Text(it.part_name))),
+    if suited.is_empty() {
+      "nobody here, for this tune"
+    } else {
+      listed(suited.map(it => Text(it.part_name)))
+    },
+  ]
+  expect tab.count(css("#part-check .staff")) == if error == 0 { 1 } else { 2 }
+}
+
+fn check_purchase(tab: BrowserTab, concert: [ReadNote], visit: Visit) {
+  player = visit.customer
+  expect_answer(tab, player, visit.bought, concert)
+  for (line, owner) in [("#part-in-hand", visit.bought), ("#part-needed", player)] {
+    if tab.count(css(line)) == 0 { continue }
+    notes = read(tab, line)
+    expect as_drawn(notes) == part_of(concert, owner, visit)
+    expect tab.count(css("{line} .announcement")) == if is_hard(visit, owner) { 1 } else { 0 }
+    expect_rings(player, notes)
+    expect_warnings(tab, line, player, notes, called: player.part_name)
+
+    tab.click(css("{line} button"))
+    expect last_heard(:wind(player)) == sounded(player, notes)
+    expect last_heard(:piano) == concert.map(note => note.height())
+  }
+}
+
 fn check_every_staff(visit: Visit) {
   tab = carry_out(visit)
   concert = read_editor(tab)
@@ -210,6 +273,7 @@ fn check_every_staff(visit: Visit) {
   check_guess(tab, concert, visit)
   check_stands(tab, concert, visit)
   check_score(tab, concert, visit)
+  check_purchase(tab, concert, visit)
 }
 
 test "the highest and sharpest tune, spelled strictly, on a phone" {
@@ -224,6 +288,8 @@ test "the highest and sharpest tune, spelled strictly, on a phone" {
     player: :horn,
     guess: 11,
     owner: :saxophone,
+    customer: :e_flat_clarinet,
+    bought: :baritone_sax,
   })
 }
 
@@ -238,6 +304,8 @@ test "the lowest and flattest tune, on a phone's most crowded line" {
     player: :saxophone,
     guess: -11,
     owner: :flute,
+    customer: :a_clarinet,
+    bought: :piccolo,
   })
 }
 
@@ -249,6 +317,8 @@ test "a tune with an upbeat, where two parts are respelled and the guess is righ
     player: :horn,
     guess: 7,
     owner: :clarinet,
+    customer: :tenor_sax,
+    bought: :horn,
   })
 }
 
@@ -265,7 +335,25 @@ test "a tune that leaves a range at both ends" {
     player: :horn,
     guess: 0,
     owner: :flute,
+    customer: :trumpet,
+    bought: :soprano_sax,
   })
+}
+
+test "every player gets the right answer about every part, for a tune that only some can reach" {
+  set_time_limit(120s)
+  tab = open_tab("/")
+  tab.set_reduced_motion(true)
+  tab.click("Octave down")
+  tab.click("B♭ minor")
+  concert = read_editor(tab)
+  for player in Instrument.all {
+    tab.type("I play", player.part_name)
+    for owner in Instrument.all {
+      tab.type("The part says", owner.part_name)
+      expect_answer(tab, player, owner, concert)
+    }
+  }
 }
 
 // Its 200 runs take about half an hour in all, so it waits for `stet test --browser`.
