@@ -9,6 +9,17 @@ import subprocess
 import tempfile
 import threading
 
+# Every page gets this, since a select's own list can't be clicked through the protocol.
+CHOOSE = """
+  window.choose = async (field, option) => {
+    const labels = [...document.querySelectorAll("label")]
+    const select = labels.find(label => label.textContent.startsWith(field)).control
+    select.value = [...select.options].find(it => it.text == option).value
+    for (const type of ["input", "change"]) select.dispatchEvent(new Event(type, { bubbles: true }))
+    await new Promise(requestAnimationFrame)
+  };
+"""
+
 
 class QuietHandler(http.server.SimpleHTTPRequestHandler):
     def log_message(self, *_):
@@ -51,7 +62,7 @@ class Browser:
         session = self.call("Target.attachToTarget", targetId=target, flatten=True)["sessionId"]
         page = Page(self, session)
         page.call("Page.enable")
-        page.call("Page.addScriptToEvaluateOnNewDocument", source=preamble)
+        page.call("Page.addScriptToEvaluateOnNewDocument", source=CHOOSE + preamble)
         page.call("Page.navigate", url=self.address)
         try:
             yield page

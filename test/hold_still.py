@@ -113,6 +113,17 @@ def undo_from_another_chapter(reader):
             expect_equal(reader.ask("() => scrollY"), before)
 
 
+def change_the_octave_above_the_tallest_staves(reader):
+    reader.ask("choose", "I play", "Piccolo")
+    reader.ask("choose", "The part says", "Baritone Saxophone in E♭")
+    for control in "Octave up", "Octave down", "Octave down":
+        reader.scroll_to(control, 0.1)
+        reader.watch(control)
+        reader.click(control)
+        reader.expect_still("when it was pressed")
+    assert ": D2 " in reader.ask("it => find(it).ariaLabel", "#part-needed .staff")
+
+
 def bring_into_view(reader, control):
     if not 10 < reader.ask("middle", control)[1] < 790:
         reader.scroll_to(control)
@@ -150,6 +161,7 @@ CASES = [
     press_at_the_foot_of_the_score,
     undo_with_nothing_focused,
     undo_from_another_chapter,
+    change_the_octave_above_the_tallest_staves,
     use_anything_anywhere,
 ]
 

@@ -58,16 +58,8 @@
     await nextFrame()
   }
 
-  // A label such as "I play: Oboe" picks an option.
-  async function choose(field, option) {
-    const labels = [...document.querySelectorAll("label")]
-    const select = labels.find(label => label.textContent.startsWith(field)).control
-    select.value = [...select.options].find(it => it.text == option).value
-    for (const type of ["input", "change"]) select.dispatchEvent(new Event(type, { bubbles: true }))
-    await nextFrame()
-  }
-
   async function press(label) {
+    // A label such as "I play: Oboe" picks an option.
     if (label.includes(": ")) return choose(...label.split(": "))
     const found = controls().filter(control => labelOf(control) == label)
     if (found.length != 1) throw new Error(`${found.length} controls are called ${label}`)

@@ -25,7 +25,7 @@ fn inflect(tab: BrowserTab, position: Int, sign: Sign) {
 fn middle(box: BoundingBox) -> F64 { box.x + box.width / 2.0 }
 
 // Each name stands under its own note, and at least 2 pixels clear of the next one.
-fn expect_legible(tab: BrowserTab) {
+pub fn expect_legible(tab: BrowserTab) {
   names = tab.bounding_boxes(css(".staff .name"))
   notes = tab.bounding_boxes(css(".staff .halo"))
   for i, name in names {
