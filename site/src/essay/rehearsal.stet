@@ -140,7 +140,9 @@ view MusicStand(player: Instrument) {
         value={@owner}
         on.change={hand(player, value)}
       >
-        for choice in quartet { <option value={choice.name}>"{choice.family.title} part"</option> }
+        for choice in quartet {
+          <option value={choice.name}>"{choice.family.title} part"</option>
+        }
       </select>
       <Staff
         melody={@page}

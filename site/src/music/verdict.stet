@@ -11,6 +11,11 @@ pub type Verdict = wrong_key(semitones: Int) | wrong_octave(octaves: Octaves) | 
 
 // Respelling a part changes neither its sound nor which notes are in range.
 pub fn on_part(player: Instrument, owner: Instrument, concert: Melody) -> Verdict {
+  claim (result == :yes)
+    == (part.error(player, owner) == 0 and every note in concert.notes {
+      player.lowest.height() <= note.pitch.height() + owner.written_up <= player.highest.height()
+    })
+
   error = part.error(player, owner)
   if error % 12 != 0 { return :wrong_key(error) }
   if error != 0 { return :wrong_octave(error / 12) }

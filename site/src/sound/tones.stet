@@ -73,9 +73,16 @@ pub proof fn yes_means_the_tune(
 
   spec page = part.written_for(owner, concert, spelling).page
   spec heard = Stand { voice: :wind(player), page }.tones()
-  claim (verdict.on_part(player, owner, concert) == :yes) == every i, note in concert.notes {
-    heard[i].height == note.pitch.height()
-      and player.lowest.height() <= page.notes[i].pitch.height() <= player.highest.height()
+  claim heard.size == concert.notes.size
+    and (verdict.on_part(player, owner, concert) == :yes) == every i, note in concert.notes {
+      heard[i].height == note.pitch.height()
+        and player.lowest.height() <= page.notes[i].pitch.height() <= player.highest.height()
+    }
+
+  // If the part is off at all, its first note shows it.
+  prove heard[0].height == concert.notes[0].pitch.height() + part.error(player, owner)
+  prove every i, note in concert.notes {
+    page.notes[i].pitch.height() == note.pitch.height() + owner.written_up
   }
 }
 
