@@ -21,7 +21,7 @@ To work on it, with Node 22.15 or later, Chromium, and Python 3.10 or later:
 
 | In site/src | What it has |
 |-|-|
-| music/ | The rules: pitches, keys, instruments, parts and the reader's tune |
+| music/ | The rules: pitches, keys, instruments, parts, whether a part will do, and the reader's tune |
 | engraving/ | Which accidentals are printed, where things go on a staff, how wide a name may be, and the drawing of it |
 | sound/ | The tones that a page of music makes, the synthesizer, and what's playing now |
 | essay/ | A file for each chapter, and what they share |
@@ -37,11 +37,13 @@ The last chapter knows twelve instruments, and its table gives each one's distan
 
 ## The rules, and what's proved
 
-These are proved for any melody and key, short of numbers so large that they overflow. Each says where its proof stops.
+These are proved for all twelve instruments, and for any melody and key, short of numbers so large that they overflow. Each says where its proof stops.
 
-- **Every correct part sounds the same pitches.** The tones that are made from each player's own part, and from the piano's, have the melody's pitches in the same octave. Each is in that player's voice, lasts as long as its note, and starts as the one before it ends. With anyone else's part, the rhythm is the same and every note is wrong by one fixed distance. Turning the tones into sound is only tested.
+- **Every correct part sounds the same pitches.** The tones that are made from each player's own part, and from the piano's, have the melody's pitches in the same octave. Each is in that player's voice, lasts as long as its note, and starts as the one before it ends. With anyone else's part, the rhythm is the same and every note is out by one fixed distance, which among the essay's four players is never zero. Turning the tones into sound is only tested.
+- **Yes means that she'd sound the tune.** The answer is Yes exactly when every tone that she'd make from the part has the tune's own pitch and octave, and every written note is within her limits. Any distance in an answer is the one that those tones are out by, and it's given in octaves just when it's a whole number of them. That holds with respelling on or off. The answer's words, and that the figure plays and draws that same part, are only tested.
+- **The two lists are complete.** Look for has just the parts that she'd sound at pitch, and This part suits has just the instruments that would get a Yes. If any part gets her a Yes, her own does too. The lists' order and words are only tested.
 - **There and back restores the spelling.** A part transposed back is the original, in its key and in every note, even if it was respelled on the way.
-- **Notes are spelled by interval.** Every note of a part moves by the same number of letters and of semitones, and the keynote moves with them. Unless the part is respelled, that's a major second for the clarinet, a perfect fifth for the horn and a major sixth for the saxophone.
+- **Notes are spelled by interval.** Every note of a part moves by the same number of letters and of semitones, and the keynote moves with them. Unless the part is respelled, that's the instrument's own interval, from an octave down for the piccolo to a major thirteenth up for the baritone saxophone. The names that are printed for the intervals are only tested.
 - **A new key or octave keeps the tune.** Every note moves by one interval. Two names for one key, such as B major and C♭ major, give the same pitches, and a new octave moves them by just an octave. Moving, raising or lowering a single note is only tested.
 - **A simpler key is announced.** A simpler key that sounds the same is found exactly when a part, spelled by interval, would have seven or more sharps or flats. No other part is respelled. That the page shows the announcement, and its words, are only tested. So is the list below the stands, which announces each part that's on any of them once, by name and in the score's order.
 - **Range warnings go by the stated limits.** The notes that are found are just those below an instrument's lowest note or above its highest, each once, in order, and with its place in the tune. The limits themselves, the warning's words and the rings on the staff are only tested.
@@ -53,29 +55,34 @@ These are proved for any melody and key, short of numbers so large that they ove
 
 No proof says what a view draws, or which part a button plays. These are the tests of that:
 
-- **The sound.** test/listen.py taps the built page's buttons and notes in Chromium, and records what reaches the output. From the samples alone it takes down each beat's pitches, to within 10 cents, and whether they're struck or held. It hears each of the five voices alone, a unison, a chord, a wrong part, and a tune that's stopped or replaced, and checks that none clips. It also checks that each control is heard even if it's the first that a finger touches. The recording is made offline, so it says nothing of a real device's delays, or of whether a horn sounds like a horn.
+- **The sound.** test/listen.py taps the built page's buttons and notes in Chromium, and records what reaches the output. From the samples alone it takes down each beat's pitches, to within 10 cents, and whether they're struck or held. It hears the piano and the four players alone, the oboe, the trumpet, the piccolo and the tenor against the piano, a unison, a chord, a wrong part, and a tune that's stopped or replaced, and checks that none clips. It also checks that each control is heard even if it's the first that a finger touches. The recording is made offline, so it says nothing of a real device's delays, or of whether a horn sounds like a horn.
 - **The staves.** site/src/sight_reading.tests plays a staff from where Chromium has put its lines, ledger lines, bar lines, signs and heads, at a desktop's width or a phone's. It knows a shape by its label, so it wouldn't notice a badly drawn sharp or a wrong color.
-- **The chapters together.** site/src/every_staff.tests reshapes a tune and reads every staff that shows it. It works out afresh what each should show, play, ring, name in a warning and announce. It does that for four chosen tunes, and with `--browser` for generated ones.
+- **The chapters together.** site/src/every_staff.tests reshapes a tune and reads every staff that shows it. It works out afresh what each should show, play, ring, name in a warning and announce. It does that for four chosen tunes, and with `--browser` for generated ones. It also checks the last chapter's answer and lists for all 144 pairs of choices, on one tune.
 - **The score stays still.** The staff or the control that the reader is using stays within 2 pixels of where it is in the window, and her own scrolling is never undone. site/src/holding_still.tests moves notes on all five staves. test/hold_still.py uses the built page's notes and controls at a phone's width and a desktop's, with scroll anchoring on and off, and measures them in every frame.
 - **The names.** site/src/legible_names.tests measures every staff's names in every song, with all the notes raised or lowered, at widths from 360 to 1280 pixels. It sees only the fonts that its browser has.
+- **The last chapter on a phone.** site/src/in_view.tests checks that the highest and the lowest part that a reader can make stay in view in a window 360 pixels wide, and that the choices have room. site/src/essay/buying_guide.tests checks the table's facts and its height.
 - **The rest,** against answers that were worked out by hand: the wording, dragging, touch, keys, undo, guessing, that the buttons which step a note or a guess stay still, and which tones each button asks for.
 
 None of these rules relies on a check at run time.
 
 ## Decisions where the brief was silent
 
-- The saxophone is an alto in E♭, the clarinet is in B♭, and the horn is in F.
-- The written ranges are C4 to C7 for the flute, E3 to G6 for the clarinet, F♯3 to C6 for the horn, and B♭3 to F6 for the saxophone. They go by sound, so a horn can play B♯5. A note that's out of range is still played.
-- A part with seven or more sharps or flats is respelled in the simpler key, as a publisher would do. A switch beside the score keeps the strict key on the stands and in the score. Six sharps or flats are left alone.
+- Outside the last chapter, the saxophone is an alto in E♭, the clarinet is in B♭, and the horn is in F.
+- The written ranges are in the page's table. They go by sound, so a horn can play B♯5. A note that's out of range is still played, though with the most distant pairs of choices it can be too high or too low to hear.
+- A part with seven or more sharps or flats is respelled in the simpler key, as a publisher would do. A switch beside the score keeps the strict key on the stands, in the score and in the last chapter. Six sharps or flats are left alone.
 - A new key keeps the keynote in the same octave, from C up to B by sound. So going back to a key always gives the same notes, and C♭ major sounds just like B major.
 - A double flat or a triple sharp is squeezed to the width of one sign, so that on a phone it stays clear of the note before it.
 - A name that would come within 2 pixels of its neighbor is squeezed too, and keeps its height. Where a short name is beside a long one, the long one gives way.
 - The score holds still by scrolling the page, so it may still move in a window that's tall enough to show the page's end too. It holds nothing once the reader has scrolled it out of sight, or has gone on to another chapter's controls.
 - On a narrow screen a longer key signature makes the score's staves a little smaller. So when Ctrl+Z undoes a new key, it's the middle line that's held. The outer ones move by under 2 pixels on a phone, and by up to 2.3 in a window 640 wide.
+- The last chapter waits for a dragged note to be let go, as the guess and the stands do.
+- Changing a choice there stops only that figure's sound. A staff has the color of the instrument that it was written for.
+- The table heads each row with the name that's printed on the part, so it no longer has a Look for column. On a phone a row is a name and a line of facts, under headings that stick to the top of the window.
+- The piccolo, and all the clarinets and saxophones, share their family's sound, picture and color.
 - A reload starts afresh, with the essay's tune.
 - The reader changes pitches and not rhythms, from an octave below the keynote to two above it.
 - On a phone, a browser allows no sound until a finger has been lifted. So the first note that she touches sounds when she lets go.
 
 ## Stet's parts
 
-The page uses the starter's look, icons, widgets/tabs, widgets/shortcuts, extra/undo and extra/data_table. It leaves out extra/sortable, which puts a list in order when an item is dropped. The melody card changes as it's carried and reorders nothing, and two stands can hold copies of one part.
+The page uses the starter's look, icons, widgets/tabs, widgets/shortcuts, extra/undo and extra/data_table, without its cards, which would make twelve rows too long. The two choices are plain selects, since twelve names need no search and no markup. It leaves out extra/sortable, which puts a list in order when an item is dropped. The melody card changes as it's carried and reorders nothing, and two stands can hold copies of one part.
