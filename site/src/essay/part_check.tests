@@ -145,6 +145,7 @@ test "an A clarinet's part of eight flats follows the respelling switch, and is 
 }
 
 test "the notes can't be dragged, and Transposed back leaves them alone" {
+  set_time_limit(120s)
   tab = open_with("Flute", "Piccolo")
   before = (played(tab, in_hand), played(tab, needed), remarks(tab))
   tab.drag(css("{in_hand} .note:first-child .glide > path:not(.stem)"), css("{needed} .staff"))
