@@ -8,7 +8,7 @@ Turn the sound on, and read down the page:
 - Reshape a tune by dragging its notes, or with the arrow keys. Escape cancels a drag, and Ctrl+Z undoes a change.
 - Slide that tune to where you think each player must read it, and check by ear.
 - Hand someone the wrong part, and hear the clash.
-- Change the key or the octave, and see the signatures, the accidentals and the range warnings follow.
+- Change the key or the octave, or go a semitone at a time, and see the signatures, the accidentals and the range warnings follow.
 - Say which of twelve instruments you play and what a part says, and find out whether it will do.
 
 To work on it, with Node 22.15 or later, Chromium, and Python 3.10 or later:
@@ -25,6 +25,14 @@ To work on it, with Node 22.15 or later, Chromium, and Python 3.10 or later:
 | engraving/ | Which accidentals are printed, where things go on a staff, how wide a name may be, and the drawing of it |
 | sound/ | The tones that a page of music makes, the synthesizer, and what's playing now |
 | essay/ | A file for each chapter, and what they share |
+
+## A semitone at a time
+
+Semitone down and Semitone up, in the score, move every note of the reader's tune by exactly one semitone. Major stays major, and minor stays minor. Each press is one step to undo, and stops whatever is playing.
+
+- **The steps carry on** between B and C, into the next octave. The keynote stays from C3 to B5 by sound, and a button that would take it further is disabled.
+- **A new key with two names** gets the one with fewer sharps or flats, and the flats at six each.
+- **The key that she picked isn't new.** The brief says that transposing there and back restores the spelling. So if she picks F♯ major on the spiral, up and then down gives F♯ major again, and not G♭ major. That name is kept in every octave, and through changes to her notes, until she moves to another key on the spiral or starts from a song.
 
 ## Whether a part will do
 
