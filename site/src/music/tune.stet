@@ -20,6 +20,9 @@ pub type Signature = Int where -7 <= it <= 7
 // The keynote's octave.
 pub type Octave = Int where 3 <= it <= 5
 
+// Down or up.
+pub type Direction = Int where it == -1 or it == 1
+
 pub data ScaleNote { degree: Degree, inflection: Inflection = 0, beats: Beats = 1, bar: Int }
 
 pub data Tune {
@@ -96,6 +99,40 @@ pub proof fn equivalent_keys_sound_alike(
   spec moved = Tune { ..tune, signature, octave }
   claim if (signature - tune.signature) % 12 == 0 {
     moved.pitch_of(note).height() == tune.pitch_of(note).height() + 12 * (octave - tune.octave)
+  }
+}
+
+// The tune a semitone lower or higher, if there's room for its keynote.
+pub fn Tune.semitone_away(self, by: Direction) -> Tune? {
+  spec wanted = @keynote().height() + by
+  claim (result is not none) == (Pitch(:c, 3).height() <= wanted <= Pitch(:b, 5).height())
+  claim if result is some(moved) {
+    moved == Tune { ..self, signature: moved.signature, octave: moved.octave }
+      and moved.keynote().height() == wanted
+  }
+
+  // No other name for the key has fewer sharps or flats, or as many and on the flat side.
+  claim if result is some(moved) {
+    every other in [moved.signature - 12, moved.signature + 12] {
+      moved.signature.abs() < other.abs() or (moved.signature == -6 and other == 6)
+    }
+  }
+
+  octave = try Octave.of((@keynote().height() + by - Pitch(:c, 0).height()).floor_div(12))
+
+  // A semitone is seven fifths, and each key has just one name from six flats to five sharps.
+  signature = (@signature + 7 * by + 6).floor_mod(12) - 6
+  Tune { ..self, signature, octave }
+}
+
+// Whatever the new key is called, no note is heard to stay behind, go the wrong way or leap an
+// octave.
+pub proof fn every_note_moves_a_semitone(tune: Tune, by: Direction) {
+  claim if tune.semitone_away(by) is some(moved) {
+    moved.melody().notes.size == tune.notes.size and every i, note in tune.melody().notes {
+      moved.melody().notes[i].pitch.height() == note.pitch.height() + by
+        and moved.melody().notes[i].beats == note.beats
+    }
   }
 }
 

@@ -25,6 +25,31 @@ test "a note stops an octave below the keynote, and two octaves above it" {
   expect tune.melody().note_names() == "A6 A3 E5 D♯5 E5 B4 D5 C5 A4"
 }
 
+// Where the keynote lands at each semitone, until there's no more room.
+fn keynotes_from(start: Tune, by: Direction) -> Text {
+  var tune = start, names = List<Text>()
+  while tune.semitone_away(by) is some(next) {
+    names.push(next.keynote().full_name())
+    tune = next
+  }
+
+  names.join(" ")
+}
+
+test "semitones take the simpler names, carry on between B and C, and stop at C3 and B5" {
+  twinkle = Song.twinkle.tune()
+  expect keynotes_from(elise, 1) == "B♭4 B4 C5 C♯5 D5 E♭5 E5 F5 F♯5 G5 G♯5 A5 B♭5 B5"
+  expect keynotes_from(twinkle, -1) == "B3 B♭3 A3 A♭3 G3 G♭3 F3 E3 E♭3 D3 D♭3 C3"
+}
+
+test "C♭ major steps from where it sounds, and not from where it's written" {
+  in_c_flat = Tune { ..Song.twinkle.tune(), signature: -7 }
+  expect in_c_flat.keynote().full_name() == "C♭5"
+  expect keynotes_from(in_c_flat, 1).starts_with("C5 D♭5 ")
+  expect keynotes_from(in_c_flat, -1).starts_with("B♭4 A4 ")
+  expect keynotes_from(Tune { ..in_c_flat, octave: 5 }, 1) == ""
+}
+
 // The proofs speak only of calls that return, so this shows that they do for the page's tunes.
 test "every note that the reader can make has a part and a verdict for every player" (
   signature: Signature,
