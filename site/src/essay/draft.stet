@@ -5,7 +5,7 @@ import ../music/instrument { Instrument }
 import ../music/melody { Melody }
 import ../music/part { Part, Spelling }
 import ../music/songbook { Song }
-import ../music/tune { Inflection, Octave, Signature, Tune }
+import ../music/tune { Direction, Inflection, Octave, Signature, Tune }
 import ../sound/playback
 
 // `song` is what the tune started as.
@@ -73,6 +73,12 @@ pub fn start_from(chosen: Song) { change_to(Draft { song: chosen, tune: chosen.t
 pub fn set_key(signature: Signature) { reshape(Tune { ..@current, signature }) }
 
 pub fn set_octave(octave: Octave) { reshape(Tune { ..@current, octave }) }
+
+pub fn can_move_a_semitone(by: Direction) -> Bool { @current.semitone_away(by) is not none }
+
+pub fn move_a_semitone(by: Direction) {
+  if @current.semitone_away(by) is some(next) { reshape(next) }
+}
 
 pub fn set_spelling(chosen: Spelling) { @spelling = chosen }
 

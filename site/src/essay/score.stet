@@ -6,7 +6,7 @@ import ../music/instrument { Instrument, Stray, quartet }
 import ../music/interval
 import ../music/melody { Melody }
 import ../music/part { Part }
-import ../music/tune { Octave }
+import ../music/tune { Direction, Octave }
 import ../sound/playback { PlayButton }
 import ../sound/tones { Voice }
 import ./chapter { Chapter }
@@ -41,6 +41,11 @@ pub view Score() {
       "Pick a key, and watch a sharp in one part turn into a natural in another. Try five sharps or more, and "
       "try another octave. You can drag a note on any of these staves, and the other four will follow."
     </p>
+    <p>
+      "If a note is just out of someone’s range, " <i>"Semitone down"</i> " or " <i>"Semitone up"</i>
+      " may be all that it takes. Each moves every note to the next key of the piano, and finds the "
+      "new signature for you."
+    </p>
     <figure id="score" class="sheet">
       <Controls/>
       <div class="staves">
@@ -62,6 +67,8 @@ view Controls() {
     <KeySpiral/>
     <p class="aside">"Each colored ring marks the key that one player reads."</p>
     <div class="pair">
+      <SemitoneButton by={-1}><Icon name={icons.chevron_down}/>"Semitone down"</SemitoneButton>
+      <SemitoneButton by={1}><Icon name={icons.chevron_up}/>"Semitone up"</SemitoneButton>
       <OctaveButton by={-1}><Icon name={icons.arrow_down}/>"Octave down"</OctaveButton>
       <OctaveButton by={1}><Icon name={icons.arrow_up}/>"Octave up"</OctaveButton>
     </div>
@@ -97,6 +104,16 @@ view Controls() {
       class="primary"
     />
   </Steady>
+}
+
+view SemitoneButton(by: Direction, children: view()) {
+  <button
+    type="button"
+    disabled={not draft.can_move_a_semitone(by)}
+    on.click={draft.move_a_semitone(by)}
+  >
+    children()
+  </button>
 }
 
 view OctaveButton(by: Int, children: view()) {

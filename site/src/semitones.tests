@@ -1,0 +1,120 @@
+// The score's two semitone buttons, and the chapters that follow them.
+import test_tabs { BrowserTab, css, open_tab }
+import ./music/instrument { quartet }
+import ./sight_reading { sight_read }
+import ./sound/listening { QuietSpeaker, last_heard }
+import ./sound/synthesizer { Speaker }
+
+with test_tabs, Speaker = QuietSpeaker {}
+
+const down = "Semitone down"
+const up = "Semitone up"
+const twinkle = "Twinkle, Twinkle, Little Star"
+
+fn chosen_key(tab: BrowserTab) -> Text {
+  tab.attribute(css(".spiral [aria-pressed=true]"), "aria-label") else panic("no key is chosen")
+}
+
+fn notes_in(tab: BrowserTab, within: Str = "#line-concert") -> Text {
+  sight_read(tab, within).map(note => note.full_name()).join(" ")
+}
+
+fn first_note(tab: BrowserTab, line: Str = "concert") -> Text {
+  tab.attribute(css("#line-{line} .handle:nth-of-type(1)"), "aria-valuetext")
+    else panic("{line} has no notes")
+}
+
+// The key that's chosen after each press.
+fn press(tab: BrowserTab, button: Str, times: Int = 1) -> List<Text> {
+  var keys = List<Text>()
+  for _ in 0..times {
+    tab.click(button)
+    keys.push(chosen_key(tab))
+  }
+
+  keys
+}
+
+fn warnings(tab: BrowserTab) -> List<Text> { tab.texts(css("#score .range-warning")) }
+
+test "a semitone up takes the parts with it, and another stops the sound" {
+  tab = open_tab("/")
+  expect press(tab, up) == ["E♭ minor"] and tab.has_text(css(".hub"), "6 flats")
+  expect notes_in(tab) == "E♭4 F4 G♭4 A♭4 B♭4 G♭4 B♭4 A4 F4 A4 A♭4 F♭4 A♭4"
+  expect tab.texts(css("#score .key-name"))[2..]
+    == ["F minor, 4 flats", "B♭ minor, 5 flats", "C minor, 3 flats"]
+  expect quartet.map(player => first_note(tab, player.name)) == ["E♭4", "F4", "B♭4", "C5"]
+
+  tab.click("Hear all four parts")
+  for player in quartet { expect last_heard(:wind(player))[0] == 63 }
+  expect tab.count(css("#score .sounding")) == 5
+  silences = Speaker.silence.calls.size
+  expect press(tab, up) == ["E minor"]
+  expect Speaker.silence.calls.size == silences + 1 and Speaker.play.calls.size == 1
+  expect tab.count(css(".sounding")) == 0
+}
+
+test "the steps carry on below C, and each is one step to undo" {
+  tab = open_tab("/")
+  expect press(tab, down, times: 3) == ["C♯ minor", "C minor", "B minor"]
+  expect notes_in(tab) == "B3 C♯4 D4 E4 F♯4 D4 F♯4 E♯4 C♯4 E♯4 E4 C4 E4"
+  expect warnings(tab) == ["Too low for the flute: B3 (note 1). Its lowest written note is C4."]
+
+  tab.press("ctrl+z")
+  expect (chosen_key(tab), first_note(tab)) == ("C minor", "C4") and warnings(tab).is_empty()
+}
+
+test "twelve semitones up are the same as an octave up" {
+  set_time_limit(120s)
+  tab = open_tab("/")
+  tab.click("Octave up")
+  an_octave_up = tab.screen()
+  tab.press("ctrl+z")
+
+  for keynote in "E♭4 E4 F4 F♯4 G4 G♯4 A4 B♭4 B4 C5 C♯5 D5".words() {
+    expect press(tab, up) == ["{keynote[..keynote.size - 1]} minor"] and first_note(tab) == keynote
+  }
+
+  expect tab.screen() == an_octave_up and tab.is_disabled("Octave up")
+}
+
+test "a major tune stays major, and takes six flats and not six sharps" {
+  tab = open_tab("/")
+  tab.type("Start from", twinkle)
+  expect press(tab, up, times: 6)
+    == ["D♭ major", "D major", "E♭ major", "E major", "F major", "G♭ major"]
+  expect notes_in(tab) == "G♭4 G♭4 D♭5 D♭5 E♭5 E♭5 D♭5"
+}
+
+test "a note that the reader has raised goes with the rest" {
+  tab = open_tab("/")
+  tab.press_in("Your tune, note 1", "right")
+  tab.click("E♯")
+  expect press(tab, down) == ["C♯ minor"]
+  expect notes_in(tab) == "C♯4 D♯♯4 E4 F♯4 G♯4 E4 G♯4 F♯♯4 D♯4 F♯♯4 F♯4 D4 F♯4"
+}
+
+test "the keynote stops at C3 and at B5" {
+  tab = open_tab("/")
+  tab.click("Octave down")
+  expect press(tab, down, times: 2) == ["C♯ minor", "C minor"] and first_note(tab) == "C3"
+  expect tab.is_disabled(down) and tab.is_enabled(up)
+
+  for button in ["Octave up", "Octave up", "B minor"] { tab.click(button) }
+  expect first_note(tab) == "B5" and tab.is_disabled(up) and tab.is_enabled(down)
+}
+
+test "a semitone down brings the tune into a baritone's range" {
+  tab = open_tab("/")
+  for choice in ["I play", "The part says"] { tab.type(choice, "Baritone Saxophone in E♭") }
+  answer = css("#part-check .answer")
+  expect tab.texts(answer) == ["It’s at the right pitch, but this tune goes out of your range."]
+
+  tab.click(down)
+  expect tab.texts(answer) == ["Yes. It sounds just as it should."]
+  expect notes_in(tab, "#part-in-hand") == "B♭5 C6 D♭6 E♭6 F6 D♭6 F6 E6 C6 E6 E♭6 C♭6 E♭6"
+  expect tab.texts(css("#part-check .key-name")) == ["B♭ minor, 5 flats"]
+  expect tab.texts(css("#part-check .remark")) == [
+    "Spelled by interval, this is A♯ minor, with 7 sharps. It’s respelled here in B♭ minor, which sounds the same and has 5 flats.",
+  ]
+}
