@@ -67,6 +67,15 @@ def press_the_controls(reader):
     expect_equal(reader.pitch("#part-horn-0"), "D3")
 
 
+def step_down_by_semitones(reader):
+    reader.scroll_to("Semitone down")
+    reader.watch("Semitone down")
+    for keynote in "C♯4", "C4", "B3", "B♭3", "A3", "G♯3":
+        reader.click("Semitone down")
+        reader.expect_still(f"on the way to {keynote}")
+        expect_equal(reader.pitch("#concert-0"), keynote)
+
+
 def scroll_after_a_press(reader):
     reader.scroll_to("G♯ minor")
     reader.click("G♯ minor")
@@ -157,6 +166,7 @@ CASES = [
     drag_a_note_away_and_back,
     step_a_note_and_undo,
     press_the_controls,
+    step_down_by_semitones,
     scroll_after_a_press,
     press_at_the_foot_of_the_score,
     undo_with_nothing_focused,

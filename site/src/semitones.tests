@@ -1,5 +1,5 @@
 // The score's two semitone buttons, and the chapters that follow them.
-import test_tabs { BrowserTab, css, open_tab }
+import test_tabs { BrowserTab, css, open_blank_tab, open_tab }
 import ./music/instrument { quartet }
 import ./sight_reading { sight_read }
 import ./sound/listening { QuietSpeaker, last_heard }
@@ -117,4 +117,39 @@ test "a semitone down brings the tune into a baritone's range" {
   expect tab.texts(css("#part-check .remark")) == [
     "Spelled by interval, this is A♯ minor, with 7 sharps. It’s respelled here in B♭ minor, which sounds the same and has 5 flats.",
   ]
+}
+
+// A touch screen gets larger buttons.
+test "the labels fit two equal buttons, which are on the sheet and just above the octave buttons" {
+  set_time_limit(120s)
+  (width, has_touch) = each((360, true), (360, false), (1280, true), (1280, false))
+  tab = open_blank_tab()
+  if has_touch { tab.add_touch_screen() }
+  tab.visit("/")
+  tab.resize(width, 800)
+  expect not tab.overflows_horizontally(css("html, #score, #score .pair button"))
+  expect (tab.bounding_box(down).width - tab.bounding_box(up).width).abs() < 1.0
+  for (button, below) in [(down, "Octave down"), (up, "Octave up")] {
+    (box, next) = (tab.bounding_box(button), tab.bounding_box(below))
+    expect box.x == next.x and 0.0 < next.y - (box.y + box.height) < 16.0
+  }
+}
+
+test "Semitone down stays still on a phone, as warnings and announcements come and go" {
+  set_time_limit(120s)
+  tab = open_tab("/")
+  tab.resize(360, 800)
+  tab.hover(down)
+  before = tab.bounding_box(down).y
+  var remarks = List<(Int, Int)>()
+  for _ in 0..6 {
+    tab.click(down)
+    expect (tab.bounding_box(down).y - before).abs() <= 2.0
+    expect not tab.overflows_horizontally(css("html"))
+    remarks.push((warnings(tab).size, tab.count(css("#score .announcement"))))
+  }
+
+  // The flute runs out from B minor on. The saxophone is respelled in C♯ minor and in G♯ minor,
+  // and the clarinet in G♯ minor.
+  expect remarks == [(0, 1), (0, 0), (1, 0), (1, 0), (1, 0), (1, 2)]
 }

@@ -11,6 +11,9 @@ figure {
 .controls .segmented, .pair { display: grid; grid-template-columns: 1fr 1fr; width: 100%; }
 .pair { gap: 0.5rem; }
 
+/* On a touch screen, the usual padding makes "Semitone down" wider than its half of the column. */
+.pair button { padding-inline: 0.25rem; }
+
 .line + .line { margin-top: 0.6rem; padding-top: 0.6rem; border-top: 1px solid var(--edge); }
 .heading { display: flex; gap: 0.6rem; align-items: center; }
 .heading b { color: var(--voice); }
