@@ -153,3 +153,54 @@ test "Semitone down stays still on a phone, as warnings and announcements come a
   // and the clarinet in G♯ minor.
   expect remarks == [(0, 1), (0, 0), (1, 0), (1, 0), (1, 0), (1, 2)]
 }
+
+test "there and back restores a key that the buttons would have called something else" {
+  set_time_limit(120s)
+  tab = open_tab("/")
+  keys = if each(false, true) {
+    tab.type("Start from", twinkle)
+    ["F♯ major", "C♯ major", "C♭ major"]
+  } else {
+    ["D♯ minor", "A♯ minor", "A♭ minor"]
+  }
+
+  for key in keys {
+    tab.click(key)
+    before = tab.screen()
+    for (there, back, times) in [(up, down, 1), (down, up, 2)] {
+      _ = press(tab, there, times: times)
+      expect press(tab, back, times: times).last() == key and tab.screen() == before
+    }
+  }
+}
+
+test "her name for a key outlasts changed notes and octaves, and no other key takes after it" {
+  tab = open_tab("/")
+  tab.click("A♯ minor")
+  expect press(tab, down, times: 2) == ["A minor", "G♯ minor"]
+  tab.press_in("Your tune, note 2", "up")
+  tab.click("Octave down")
+  expect press(tab, up, times: 2) == ["A minor", "A♯ minor"] and first_note(tab) == "A♯3"
+  expect press(tab, up, times: 5).last() == "E♭ minor"
+  expect press(tab, up, times: 7).last() == "A♯ minor" and first_note(tab) == "A♯4"
+}
+
+test "another key or a fresh start forgets her name for a key, and undoing that brings it back" {
+  tab = open_tab("/")
+  tab.click("D♯ minor")
+  expect press(tab, down, times: 2) == ["D minor", "C♯ minor"]
+  tab.click(each("D minor", "Start over"))
+  expect press(tab, up) == ["E♭ minor"]
+
+  for _ in 0..2 { tab.click("Undo") }
+  expect press(tab, up, times: 2) == ["D minor", "D♯ minor"]
+}
+
+test "picking the key that she's already in is still no change, and no step to undo" {
+  tab = open_tab("/")
+  tab.click("D♯ minor")
+  expect press(tab, up) == ["E minor"]
+  tab.click("E minor")
+  tab.click("Undo")
+  expect chosen_key(tab) == "D♯ minor"
+}

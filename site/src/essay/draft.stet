@@ -8,8 +8,12 @@ import ../music/songbook { Song }
 import ../music/tune { Direction, Inflection, Octave, Signature, Tune }
 import ../sound/playback
 
-// `song` is what the tune started as.
-data Draft { song: Song, tune: Tune }
+// `song` is what the tune started as, and `picked` is its key before any steps by a semitone.
+data Draft { song: Song, tune: Tune, picked: Signature }
+
+fn Draft.new(song: Song) -> Draft {
+  Draft { song, tune: song.tune(), picked: song.tune().signature }
+}
 
 // The pointer that holds the selected note, and where it went down. The lengths are in pixels.
 pub data Grip { pointer: Int, y: F64, step_height: F64 }
@@ -17,7 +21,7 @@ pub data Grip { pointer: Int, y: F64, step_height: F64 }
 // A drag is one step to undo, however far it wanders. So it keeps the draft from before it.
 data Drag { grip: Grip, position: Size, before: Draft }
 
-var draft = Draft { song: :mountain_king, tune: Song.mountain_king.tune() }
+var draft = Draft(:mountain_king)
 var history = undo.History<Draft>.new()
 var last_selected: Size = 0
 
@@ -66,18 +70,22 @@ fn change_to(next: Draft) {
   @history.change(edit @draft, (edit it) => it = next)
 }
 
-fn reshape(next: Tune) { change_to(Draft { song: @song, tune: next }) }
+fn reshape(next: Tune) { change_to(Draft { ..@draft, tune: next }) }
 
-pub fn start_from(chosen: Song) { change_to(Draft { song: chosen, tune: chosen.tune() }) }
+pub fn start_from(chosen: Song) { change_to(Draft(chosen)) }
 
-pub fn set_key(signature: Signature) { reshape(Tune { ..@current, signature }) }
+// Picking the key that she's already in changes nothing, so it leaves no step to undo.
+pub fn set_key(signature: Signature) {
+  picked = if signature == @current.signature { @draft.picked } else { signature }
+  change_to(Draft { ..@draft, tune: Tune { ..@current, signature }, picked })
+}
 
 pub fn set_octave(octave: Octave) { reshape(Tune { ..@current, octave }) }
 
-pub fn can_move_a_semitone(by: Direction) -> Bool { @current.semitone_away(by) is not none }
+pub fn can_move_a_semitone(by: Direction) -> Bool { @current.semitone_away(by, @draft.picked) is not none }
 
 pub fn move_a_semitone(by: Direction) {
-  if @current.semitone_away(by) is some(next) { reshape(next) }
+  if @current.semitone_away(by, @draft.picked) is some(next) { reshape(next) }
 }
 
 pub fn set_spelling(chosen: Spelling) { @spelling = chosen }

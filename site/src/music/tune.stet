@@ -102,38 +102,60 @@ pub proof fn equivalent_keys_sound_alike(
   }
 }
 
+// The name that a semitone step gives this key. The key that the reader `picked` keeps her name for
+// it, so that she gets her spelling back. Any other has its one name from six flats to five sharps.
+fn name_for(fifths: Int, picked: Signature) -> Signature {
+  claim (result - fifths) % 12 == 0
+  claim if (result - picked) % 12 == 0 {
+    result == picked
+  } else {
+    // No other name has fewer sharps or flats, or as many and on the flat side.
+    every other in [result - 12, result + 12] {
+      result.abs() < other.abs() or (result == -6 and other == 6)
+    }
+  }
+
+  if (fifths - picked) % 12 == 0 { picked } else { (fifths + 6).floor_mod(12) - 6 }
+}
+
 // The tune a semitone lower or higher, if there's room for its keynote.
-pub fn Tune.semitone_away(self, by: Direction) -> Tune? {
+pub fn Tune.semitone_away(self, by: Direction, picked: Signature) -> Tune? {
   spec wanted = @keynote().height() + by
   claim (result is not none) == (Pitch(:c, 3).height() <= wanted <= Pitch(:b, 5).height())
   claim if result is some(moved) {
     moved == Tune { ..self, signature: moved.signature, octave: moved.octave }
       and moved.keynote().height() == wanted
-  }
-
-  // No other name for the key has fewer sharps or flats, or as many and on the flat side.
-  claim if result is some(moved) {
-    every other in [moved.signature - 12, moved.signature + 12] {
-      moved.signature.abs() < other.abs() or (moved.signature == -6 and other == 6)
-    }
+      and moved.signature == name_for(moved.signature, picked)
   }
 
   octave = try Octave.of((@keynote().height() + by - Pitch(:c, 0).height()).floor_div(12))
 
-  // A semitone is seven fifths, and each key has just one name from six flats to five sharps.
-  signature = (@signature + 7 * by + 6).floor_mod(12) - 6
-  Tune { ..self, signature, octave }
+  // A semitone is seven fifths.
+  Tune { ..self, signature: name_for(@signature + 7 * by, picked), octave }
 }
 
 // Whatever the new key is called, no note is heard to stay behind, go the wrong way or leap an
 // octave.
-pub proof fn every_note_moves_a_semitone(tune: Tune, by: Direction) {
-  claim if tune.semitone_away(by) is some(moved) {
+pub proof fn every_note_moves_a_semitone(tune: Tune, by: Direction, picked: Signature) {
+  claim if tune.semitone_away(by, picked) is some(moved) {
     moved.melody().notes.size == tune.notes.size and every i, note in tune.melody().notes {
       moved.melody().notes[i].pitch.height() == note.pitch.height() + by
         and moved.melody().notes[i].beats == note.beats
     }
   }
+}
+
+// Where these presses take a tune whose key she has just picked, unless one finds no room.
+spec fn after_presses(tune: Tune, presses: [Direction]) -> Tune? {
+  by = presses.last() else return tune
+  before = try after_presses(tune, presses[..presses.size - 1])
+  before.semitone_away(by, tune.signature)
+}
+
+// From any key that she picks, as many presses down as up bring back the very same tune, whatever
+// their order.
+pub proof fn semitones_there_and_back(tune: Tune, presses: [Direction]) {
+  claim if presses.sum() == 0 and after_presses(tune, presses) is some(last) { last == tune }
 }
 
 // Moves a note along the scale, as far as there's room. A note that moves drops its accidental.

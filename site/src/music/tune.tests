@@ -28,7 +28,7 @@ test "a note stops an octave below the keynote, and two octaves above it" {
 // Where the keynote lands at each semitone, until there's no more room.
 fn keynotes_from(start: Tune, by: Direction) -> Text {
   var tune = start, names = List<Text>()
-  while tune.semitone_away(by) is some(next) {
+  while tune.semitone_away(by, start.signature) is some(next) {
     names.push(next.keynote().full_name())
     tune = next
   }
@@ -47,6 +47,7 @@ test "C♭ major steps from where it sounds, and not from where it's written" {
   expect in_c_flat.keynote().full_name() == "C♭5"
   expect keynotes_from(in_c_flat, 1).starts_with("C5 D♭5 ")
   expect keynotes_from(in_c_flat, -1).starts_with("B♭4 A4 ")
+  expect keynotes_from(in_c_flat, 1).ends_with(" B♭5 C♭6")
   expect keynotes_from(Tune { ..in_c_flat, octave: 5 }, 1) == ""
 }
 
