@@ -40,6 +40,9 @@ CASES = [
     # A low part, and a high one that's out of range and still has to be played.
     (["Octave down", "Hear Horn in F"], "50 52 53 55 57 53 57 - 56 52 56 - 55 51 55 - ."),
     (["Octave up", "B minor", "Hear Flute"], "83 85 86 88 90 86 90 - 89 85 89 - 88 84 88 - ."),
+    # Each press is a semitone, even from C to B, and it stops what was playing.
+    (["Semitone up", "Hear all four parts"], "63 65 66 68 70 66 70 - 69 65 69 - 68 64 68 - ."),
+    (["Semitone down"] * 3 + ["Hear Flute", (3, "Semitone up")], "59 61 62 . . ."),
     # Each of the four has a pitch of its own here, so none can go missing from the mix.
     (["Hear them together"], "63+65+70+72 - - ."),
     # The clarinet has the flute's part.
