@@ -82,7 +82,9 @@ pub fn set_key(signature: Signature) {
 
 pub fn set_octave(octave: Octave) { reshape(Tune { ..@current, octave }) }
 
-pub fn can_move_a_semitone(by: Direction) -> Bool { @current.semitone_away(by, @draft.picked) is not none }
+pub fn can_move_a_semitone(by: Direction) -> Bool {
+  @current.semitone_away(by, @draft.picked) is not none
+}
 
 pub fn move_a_semitone(by: Direction) {
   if @current.semitone_away(by, @draft.picked) is some(next) { reshape(next) }

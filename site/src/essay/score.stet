@@ -42,7 +42,10 @@ pub view Score() {
       "try another octave. You can drag a note on any of these staves, and the other four will follow."
     </p>
     <p>
-      "If a note is just out of someone’s range, " <i>"Semitone down"</i> " or " <i>"Semitone up"</i>
+      "If a note is just out of someone’s range, "
+      <i>"Semitone down"</i>
+      " or "
+      <i>"Semitone up"</i>
       " may be all that it takes. Each moves every note to the next key of the piano, and finds the "
       "new signature for you."
     </p>

@@ -143,6 +143,15 @@ pub proof fn every_note_moves_a_semitone(tune: Tune, by: Direction, picked: Sign
         and moved.melody().notes[i].beats == note.beats
     }
   }
+
+  // It's a change of key like any other, so each note moves as far as the keynote does.
+  if tune.semitone_away(by, picked) is some(moved) {
+    prove every note in tune.notes {
+      moved.pitch_of(note).height() == tune.pitch_of(note).height() + by
+    } by {
+      key_changes_transpose(tune, moved.signature, moved.octave, note)
+    }
+  }
 }
 
 // Where these presses take a tune whose key she has just picked, unless one finds no room.
@@ -152,10 +161,23 @@ spec fn after_presses(tune: Tune, presses: [Direction]) -> Tune? {
   before.semitone_away(by, tune.signature)
 }
 
+// Where the presses lead, and what that key is called, depend on nothing but their sum.
+proof fn presses_add_up(tune: Tune, presses: [Direction]) {
+  claim if after_presses(tune, presses) is some(last) {
+    last == Tune { ..tune, signature: last.signature, octave: last.octave }
+      and last.keynote().height() == tune.keynote().height() + presses.sum()
+      and last.signature == name_for(last.signature, tune.signature)
+  }
+
+  if presses.size > 0 { presses_add_up(tune, presses[..presses.size - 1]) }
+}
+
 // From any key that she picks, as many presses down as up bring back the very same tune, whatever
 // their order.
 pub proof fn semitones_there_and_back(tune: Tune, presses: [Direction]) {
   claim if presses.sum() == 0 and after_presses(tune, presses) is some(last) { last == tune }
+
+  presses_add_up(tune, presses)
 }
 
 // Moves a note along the scale, as far as there's room. A note that moves drops its accidental.

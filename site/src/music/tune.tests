@@ -70,3 +70,22 @@ test "every note that the reader can make has a part and a verdict for every pla
       == player.strays(simpler.page).is_empty()
   }
 }
+
+test "a step from any key and octave returns, and finds no room only at C3 and B5" {
+  var stuck = List<Text>()
+  for signature in -7..=7 {
+    for mode in Mode.all {
+      for octave in 3..=5 {
+        tune = Tune { ..elise, signature, mode, octave }
+        for (by, way) in [(-1, "below"), (1, "above")] {
+          if tune.semitone_away(by, signature) is none {
+            stuck.push("{way} {tune.keynote().full_name()} {mode.name}")
+          }
+        }
+      }
+    }
+  }
+
+  expect stuck.sorted()
+    == ["above B5 major", "above B5 minor", "above C♭6 major", "below C3 major", "below C3 minor"]
+}
