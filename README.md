@@ -53,6 +53,7 @@ These are proved for all twelve instruments, and for any melody and key, short o
 - **There and back restores the spelling.** A part transposed back is the original, in its key and in every note, even if it was respelled on the way.
 - **Notes are spelled by interval.** Every note of a part moves by the same number of letters and of semitones, and the keynote moves with them. Unless the part is respelled, that's the instrument's own interval, from an octave down for the piccolo to a major thirteenth up for the baritone saxophone. The names that are printed for the intervals are only tested.
 - **A new key or octave keeps the tune.** Every note moves by one interval. Two names for one key, such as B major and C♭ major, give the same pitches, and a new octave moves them by just an octave. Moving, raising or lowering a single note is only tested.
+- **A semitone step moves every note by a semitone,** in the direction that's asked for, and keeps the mode, the rhythm and her changes. There's no step exactly when the keynote would go below C3 or above B5. The key gets its simpler name, with flats at six each, unless it's the one that she picked. From that key, as many steps down as up, in any order, bring back the very same tune and spelling. That the buttons ask for those steps, and that the page remembers which key she picked, are only tested.
 - **A simpler key is announced.** A simpler key that sounds the same is found exactly when a part, spelled by interval, would have seven or more sharps or flats. No other part is respelled. That the page shows the announcement, and its words, are only tested. So is the list below the stands, which announces each part that's on any of them once, by name and in the score's order.
 - **Range warnings go by the stated limits.** The notes that are found are just those below an instrument's lowest note or above its highest, each once, in order, and with its place in the tune. The limits themselves, the warning's words and the rings on the staff are only tested.
 - **A printed note reads as it was meant.** A player who goes by the signs of the signature, and by the accidentals since the last bar line, gets the right note. The signature has its signs in the usual order. That no needless accidental is printed is only tested.
@@ -63,9 +64,10 @@ These are proved for all twelve instruments, and for any melody and key, short o
 
 No proof says what a view draws, or which part a button plays. These are the tests of that:
 
-- **The sound.** test/listen.py taps the built page's buttons and notes in Chromium, and records what reaches the output. From the samples alone it takes down each beat's pitches, to within 10 cents, and whether they're struck or held. It hears the piano and the four players alone, the oboe, the trumpet, the piccolo and the tenor against the piano, a unison, a chord, a wrong part, and a tune that's stopped or replaced, and checks that none clips. It also checks that each control is heard even if it's the first that a finger touches. The recording is made offline, so it says nothing of a real device's delays, or of whether a horn sounds like a horn.
+- **The sound.** test/listen.py taps the built page's buttons and notes in Chromium, and records what reaches the output. From the samples alone it takes down each beat's pitches, to within 10 cents, and whether they're struck or held. It hears the piano and the four players alone, the oboe, the trumpet, the piccolo and the tenor against the piano, a unison, a chord, a wrong part, semitone steps, and a tune that's stopped or replaced, and checks that none clips. It also checks that each control is heard even if it's the first that a finger touches. The recording is made offline, so it says nothing of a real device's delays, or of whether a horn sounds like a horn.
 - **The staves.** site/src/sight_reading.tests plays a staff from where Chromium has put its lines, ledger lines, bar lines, signs and heads, at a desktop's width or a phone's. It knows a shape by its label, so it wouldn't notice a badly drawn sharp or a wrong color.
 - **The chapters together.** site/src/every_staff.tests reshapes a tune and reads every staff that shows it. It works out afresh what each should show, play, ring, name in a warning and announce. It does that for four chosen tunes, and with `--browser` for generated ones. It also checks the last chapter's answer and lists for all 144 pairs of choices, on one tune.
+- **The semitone buttons.** site/src/semitones.tests reads back the keys and the notes after each kind of press, goes there and back from all six keys whose names the buttons wouldn't choose, and checks undo, the limits and that the labels fit a phone.
 - **The score stays still.** The staff or the control that the reader is using stays within 2 pixels of where it is in the window, and her own scrolling is never undone. site/src/holding_still.tests moves notes on all five staves. test/hold_still.py uses the built page's notes and controls at a phone's width and a desktop's, with scroll anchoring on and off, and measures them in every frame.
 - **The names.** site/src/legible_names.tests measures every staff's names in every song, with all the notes raised or lowered, at widths from 360 to 1280 pixels. It sees only the fonts that its browser has.
 - **The last chapter on a phone.** site/src/in_view.tests checks that the highest and the lowest part that a reader can make stay in view in a window 360 pixels wide, and that the choices have room. site/src/essay/buying_guide.tests checks the table's facts and its height.
@@ -78,7 +80,7 @@ None of these rules relies on a check at run time.
 - Outside the last chapter, the saxophone is an alto in E♭, the clarinet is in B♭, and the horn is in F.
 - The written ranges are in the page's table. They go by sound, so a horn can play B♯5. A note that's out of range is still played, though with the most distant pairs of choices it can be too high or too low to hear.
 - A part with seven or more sharps or flats is respelled in the simpler key, as a publisher would do. A switch beside the score keeps the strict key on the stands, in the score and in the last chapter. Six sharps or flats are left alone.
-- A new key keeps the keynote in the same octave, from C up to B by sound. So going back to a key always gives the same notes, and C♭ major sounds just like B major.
+- A key that's picked on the spiral keeps the keynote in the same octave, from C up to B by sound. So going back to a key always gives the same notes, and C♭ major sounds just like B major.
 - A double flat or a triple sharp is squeezed to the width of one sign, so that on a phone it stays clear of the note before it.
 - A name that would come within 2 pixels of its neighbor is squeezed too, and keeps its height. Where a short name is beside a long one, the long one gives way.
 - The score holds still by scrolling the page, so it may still move in a window that's tall enough to show the page's end too. It holds nothing once the reader has scrolled it out of sight, or has gone on to another chapter's controls.
