@@ -45,24 +45,27 @@ The last chapter knows twelve instruments, and its table gives each one's distan
 
 ## The rules, and what's proved
 
-These are proved for all twelve instruments, and for any melody and key, short of numbers so large that they overflow. Each says where its proof stops.
+These are proved for all twelve instruments, and for any melody and key, short of numbers so large that they overflow. None relies on a check at run time.
 
-- **Every correct part sounds the same pitches.** The tones that are made from each player's own part, and from the piano's, have the melody's pitches in the same octave. Each is in that player's voice, lasts as long as its note, and starts as the one before it ends. With anyone else's part, the rhythm is the same and every note is out by one fixed distance, which among the essay's four players is never zero. Turning the tones into sound is only tested.
-- **Yes means that she'd sound the tune.** The answer is Yes exactly when every tone that she'd make from the part has the tune's own pitch and octave, and every written note is within her limits. Any distance in an answer is the one that those tones are out by, and it's given in octaves just when it's a whole number of them. That holds with respelling on or off. The answer's words, and that the figure plays and draws that same part, are only tested.
-- **The two lists are complete.** Look for has just the parts that she'd sound at pitch, and This part suits has just the instruments that would get a Yes. If any part gets her a Yes, her own does too. The lists' order and words are only tested.
-- **There and back restores the spelling.** A part transposed back is the original, in its key and in every note, even if it was respelled on the way.
-- **Notes are spelled by interval.** Every note of a part moves by the same number of letters and of semitones, and the keynote moves with them. Unless the part is respelled, that's the instrument's own interval, from an octave down for the piccolo to a major thirteenth up for the baritone saxophone. The names that are printed for the intervals are only tested.
-- **A new key or octave keeps the tune.** Every note moves by one interval. Two names for one key, such as B major and C♭ major, give the same pitches, and a new octave moves them by just an octave. Moving, raising or lowering a single note is only tested.
-- **A semitone step moves every note by a semitone,** in the direction that's asked for, and keeps the mode, the rhythm and her changes. There's no step exactly when the keynote would go below C3 or above B5. The key gets its simpler name, with flats at six each, unless it's the one that she picked. From that key, as many steps down as up, in any order, bring back the very same tune and spelling. That the buttons ask for those steps, and that the page remembers which key she picked, are only tested.
-- **A simpler key is announced.** A simpler key that sounds the same is found exactly when a part, spelled by interval, would have seven or more sharps or flats. No other part is respelled. That the page shows the announcement, and its words, are only tested. So is the list below the stands, which announces each part that's on any of them once, by name and in the score's order.
-- **Range warnings go by the stated limits.** The notes that are found are just those below an instrument's lowest note or above its highest, each once, in order, and with its place in the tune. The limits themselves, the warning's words and the rings on the staff are only tested.
-- **A printed note reads as it was meant.** A player who goes by the signs of the signature, and by the accidentals since the last bar line, gets the right note. The signature has its signs in the usual order. That no needless accidental is printed is only tested.
-- **Bar lines and ledger lines are given the right places.** On a staff with at least 20 units of room for each note, a bar line falls between two notes just where the bar changes. Ledger lines carry on from the staff as far as the note, and no further. That the page's staves have that room, and are drawn at those places, is only tested.
-- **No note's name touches another.** Given where a staff's names are and how wide, the widths that are chosen leave the required gap between each and the next. A name that has room on both sides keeps its width, and a crowded one still gets its share of the space to one of its neighbors. Measuring the names, that the gap is 2 pixels, and drawing them at those widths are only tested.
-- **Pitches and keys mean what they do on a piano.** Middle C is MIDI note 60, neighboring letters are a tone apart except at E–F and B–C, and a sharp adds a semitone. Each key's signature gives a major or natural minor scale from its keynote. The names that are printed for them are only tested.
-- **Only one thing plays at a time.** Each time that the synthesizer is started, it's first told to stop what it was playing. That it does stop is only tested.
+The proofs cover what the page works out. **What it then shows and plays is only tested:** the drawing, the names and other words, the sound itself, and that each control and staff uses the right tune, part and player. Where a rule has another gap, it says so.
 
-No proof says what a view draws, or which part a button plays. These are the tests of that:
+- **Every correct part sounds the same pitches.** A player with her own part plays the melody's pitches, in the same octave and rhythm, and so does the piano. With anyone else's part she keeps the rhythm, and every note is out by the same distance. Among the essay's four players, that's never zero.
+- **Yes means that she'd sound the tune.** The answer is Yes exactly when she'd sound every note at the tune's own pitch and octave, and every written note is within her limits. If the answer gives a distance, that's how far out she'd be. It's in octaves just when it's a whole number of them. Respelling changes none of this.
+- **The two lists are complete.** Look for has just the parts that she'd sound at pitch, and This part suits has just the instruments that would get a Yes. If any part gets her a Yes, her own does too. The lists' order is only tested.
+- **There and back restores the spelling.** A part that's transposed back has the original key and notes. For a respelled part, going back undoes the respelling too.
+- **Notes are spelled by interval.** Every note of a part, and its keynote, moves by the same number of letters and the same number of semitones. Unless the part is respelled, that's the instrument's own interval.
+- **A new key or octave keeps the tune.** Every note moves by the same interval. Two names for one key, such as B major and C♭ major, give the same pitches, and a new octave moves them by whole octaves. Moving, raising or lowering a single note is only tested.
+- **A semitone step moves every note by a semitone,** in the direction that's asked for. It keeps the rhythm and her changes, and major stays major and minor stays minor. It's refused just when the keynote would go below C3 or above B5.
+- **Semitone steps keep her spelling.** The key that she picked keeps her name for it. Any other gets its simpler name, with flats at six each. From the key that she picked, as many steps down as up, in any order, bring back the same tune and spelling. Remembering which key she picked is only tested.
+- **A hard key gets a simpler one to announce.** If a part would have seven or more sharps or flats, a key is found that sounds the same and has at most six. No other part is respelled or has anything to announce.
+- **Range warnings go by the stated limits.** The notes that are found are just those below an instrument's lowest note or above its highest, each once, in order, and with its place in the tune. The limits themselves are only tested.
+- **A printed note reads as it was meant.** A player gets the right note from the signature and the accidentals since the last bar line, provided that she applies an accidental only to its own line or space, and not to other octaves. The signature's signs are in the usual order. That no needless accidental is printed is only tested.
+- **Bar lines and ledger lines are given the right places.** Ledger lines go as far as the note, and no further. If a staff has room for its notes, a bar line falls between two of them just where the bar changes. That the page's staves have that room is only tested.
+- **Note names are given room.** Crowded names are narrowed until there's a gap between each and the next, but never to less than a fair share of the space on one side. A name that has room keeps its width. Measuring the names, and that the gap is 2 pixels, are only tested.
+- **Pitches and keys mean what they do on a piano.** Middle C is MIDI note 60, neighboring letters are a tone apart except at E–F and B–C, and a sharp adds a semitone. Each key's signature gives a major or natural minor scale from its keynote.
+- **Only one thing plays at a time.** Before anything is played, the synthesizer is told to stop what it was playing. That it does stop is only tested.
+
+These are the tests of what the page shows and plays:
 
 - **The sound.** test/listen.py taps the built page's buttons and notes in Chromium, and records what reaches the output. From the samples alone it takes down each beat's pitches, to within 10 cents, and whether they're struck or held. It hears the piano and the four players alone, the oboe, the trumpet, the piccolo and the tenor against the piano, a unison, a chord, a wrong part, semitone steps, and a tune that's stopped or replaced, and checks that none clips. It also checks that each control is heard even if it's the first that a finger touches. The recording is made offline, so it says nothing of a real device's delays, or of whether a horn sounds like a horn.
 - **The staves.** site/src/sight_reading.tests plays a staff from where Chromium has put its lines, ledger lines, bar lines, signs and heads, at a desktop's width or a phone's. It knows a shape by its label, so it wouldn't notice a badly drawn sharp or a wrong color.
@@ -73,13 +76,12 @@ No proof says what a view draws, or which part a button plays. These are the tes
 - **The last chapter on a phone.** site/src/in_view.tests checks that the highest and the lowest part that a reader can make stay in view in a window 360 pixels wide, and that the choices have room. site/src/essay/buying_guide.tests checks the table's facts and its height.
 - **The rest,** against answers that were worked out by hand: the wording, dragging, touch, keys, undo, guessing, that the buttons which step a note or a guess stay still, and which tones each button asks for.
 
-None of these rules relies on a check at run time.
-
 ## Decisions where the brief was silent
 
 - Outside the last chapter, the saxophone is an alto in E♭, the clarinet is in B♭, and the horn is in F.
 - The written ranges are in the page's table. They go by sound, so a horn can play B♯5. A note that's out of range is still played, though with the most distant pairs of choices it can be too high or too low to hear.
 - A part with seven or more sharps or flats is respelled in the simpler key, as a publisher would do. A switch beside the score keeps the strict key on the stands, in the score and in the last chapter. Six sharps or flats are left alone.
+- The list below the stands announces each part that's on any of them once, by name and in the score's order.
 - A key that's picked on the spiral keeps the keynote in the same octave, from C up to B by sound. So going back to a key always gives the same notes, and C♭ major sounds just like B major.
 - A double flat or a triple sharp is squeezed to the width of one sign, so that on a phone it stays clear of the note before it.
 - A name that would come within 2 pixels of its neighbor is squeezed too, and keeps its height. Where a short name is beside a long one, the long one gives way.
