@@ -1,5 +1,6 @@
 import test_tabs { BrowserTab, css, open_tab }
 import ../reading { read_staff }
+import ../sight_reading { sight_read, written_out }
 import ../sound/listening { QuietSpeaker, last_heard }
 import ../sound/synthesizer { Speaker }
 
@@ -106,6 +107,31 @@ test "notes that leave a range are marked and named" {
   tab.click("Octave down")
   expect warnings(tab) == ["Too low for the flute: B3 (note 1). Its lowest written note is C4."]
   expect tab.is_disabled("Octave down")
+}
+
+test "Transposed back keeps the flute's rings, and its warning names the notes as written" {
+  tab = open_tab("/")
+  tab.click("Octave down")
+  tab.click("Transposed back")
+  rest = "for the flute: D3 (note 1), E3 (notes 2 and 9), F3 (notes 3 and 6), G3 (notes 4, 11 and 13), A3 (notes 5 and 7), G♯3 (notes 8 and 10), E♭3 (note 12). Its lowest written note is C4."
+  expect warnings(tab) == ["As written, too low {rest}"]
+  expect tab.count(css("#line-flute .stray")) == 13 and tab.count(css("#score .stray")) == 13
+  expect tab.attribute("Horn in F, note 1", "aria-valuetext") == "D3"
+
+  tab.click("As written")
+  expect warnings(tab) == ["Too low {rest}"]
+}
+
+test "Transposed back rings the horn's G5, since she reads it as D6" {
+  tab = open_tab("/")
+  tab.set_reduced_motion(true)
+  for _ in 0..9 { tab.press_in("Your tune, note 9", "up") }
+  tab.click("Transposed back")
+  expect written_out(sight_read(tab, "#line-horn"))
+    == "D4 E4 F4 G4 | A4 F4 A4- | G♯4 (G5) G♯4- | G4 E♭4 G4-"
+  expect tab.count(css("#score .stray")) == 1
+  expect warnings(tab)
+    == ["As written, too high for the horn: D6 (note 9). Its highest written note is C6."]
 }
 
 test "moving a note in one part moves it in all of them" {
