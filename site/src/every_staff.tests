@@ -118,14 +118,15 @@ fn expect_rings(player: Instrument, notes: [ReadNote]) {
     == notes.map(note => note.height() < facts.lowest or note.height() > facts.highest)
 }
 
-// Reads "Too low for the flute: B3 (notes 1 and 3). …" as ["low 1 B3", "low 3 B3"].
+// Reads "Too low for the flute: B3 (notes 1 and 3). …" as ["Too low 1 B3", "Too low 3 B3"].
 fn named_in(warning: Str) -> List<Text> {
   (sentence, _) = warning.cut('.')
+  (opening, _) = sentence.cut_text(" for the ")
   var named = List<Text>(), name = ""
   words = sentence.replace(",", "").replace(")", "").words().list().map(word => "{word}")
   for i, word in words {
     if word.starts_with("(") { name = words[i - 1] }
-    if word.to_int() is some(number) { named.push("{words[1]} {number} {name}") }
+    if word.to_int() is some(number) { named.push("{opening} {number} {name}") }
   }
 
   named
@@ -137,15 +138,16 @@ fn expect_warnings(
   player: Instrument,
   notes: [ReadNote],
   called: Str? = none,
+  too: Str = "Too",
 ) {
   var past_limits = List<Text>()
   for i, note in notes {
     if note.height() < facts_of(player).lowest {
-      past_limits.push("low {i + 1} {note.full_name()}")
+      past_limits.push("{too} low {i + 1} {note.full_name()}")
     }
 
     if note.height() > facts_of(player).highest {
-      past_limits.push("high {i + 1} {note.full_name()}")
+      past_limits.push("{too} high {i + 1} {note.full_name()}")
     }
   }
 
@@ -178,8 +180,21 @@ fn check_score(tab: BrowserTab, concert: [ReadNote], visit: Visit) {
   wrong_part = read(tab, "#line-{visit.owner.name}")
   expect_warnings(tab, "#rehearsal", visit.player, wrong_part)
 
+  check_transposed_back(tab, concert)
+}
+
+// Each part shows the tune, but its rings and warnings still go by what its player reads.
+fn check_transposed_back(tab: BrowserTab, concert: [ReadNote]) {
+  parts = quartet.map(player => read(tab, "#line-{player.name}"))
   tab.click("Transposed back")
-  for player in quartet { expect read(tab, "#line-{player.name}") == concert }
+  for i, player in quartet {
+    line = "#line-{player.name}"
+    notes = read(tab, line)
+    expect as_drawn(notes) == as_drawn(concert)
+    expect notes.map(note => note.is_ringed) == parts[i].map(note => note.is_ringed)
+    expect_warnings(tab, line, player, parts[i], too: "As written, too")
+    expect tab.count(css("{line} .announcement")) == 0
+  }
 }
 
 fn check_guess(tab: BrowserTab, concert: [ReadNote], visit: Visit) {
