@@ -5,16 +5,37 @@ import ../music/melody { Melody }
 import ../music/part { Part }
 import ./wording
 
-pub view Remarks(player: Instrument, reading: Part, called: Str? = none) {
+// A staff that's transposed back shows neither the part's key nor its written notes.
+pub view Remarks(
+  player: Instrument,
+  reading: Part,
+  called: Str? = none,
+  is_transposed_back: Bool = false,
+) {
   <div aria-live="polite">
-    <Announcement of={reading}/>
-    <RangeWarnings player={player} page={reading.page} called={called}/>
+    if not is_transposed_back { <Announcement of={reading}/> }
+    <RangeWarnings
+      player={player}
+      page={reading.page}
+      called={called}
+      says_as_written={is_transposed_back}
+    />
   </div>
 }
 
 // Unless it's `called` something else, the instrument has its short name, such as "horn".
-pub view RangeWarnings(player: Instrument, page: Melody, called: Str? = none) {
-  for text in wording.range_warnings(player, called else player.name, page) {
+pub view RangeWarnings(
+  player: Instrument,
+  page: Melody,
+  called: Str? = none,
+  says_as_written: Bool = false,
+) {
+  for text in wording.range_warnings(
+    player,
+    called else player.name,
+    page,
+    says_as_written: says_as_written,
+  ) {
     <p class="remark range-warning"><Icon name={icons.triangle_alert}/><span>{text}</span></p>
   }
 }

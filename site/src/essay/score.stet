@@ -159,9 +159,9 @@ view PartLine(player: Instrument) {
       page={shown(@written)}
       settled={shown(@settled)}
       voice={:wind(player)}
-      strays={if @is_transposed_back { [] } else { player.strays(@written.page) }}
+      strays={player.strays(@written.page)}
     />
-    if not @is_transposed_back { <Remarks player={player} reading={@settled}/> }
+    <Remarks player={player} reading={@settled} is_transposed_back={@is_transposed_back}/>
   </Steady>
 }
 

@@ -48,24 +48,30 @@ pub fn announcement(of: Part) -> Text? {
 
 // A sentence for the notes that are too low, and one for those that are too high, if there are any.
 // `called` is the instrument's name in them.
-pub fn range_warnings(player: Instrument, called: Str, page: Melody) -> List<Text> {
+pub fn range_warnings(
+  player: Instrument,
+  called: Str,
+  page: Melody,
+  says_as_written: Bool = false,
+) -> List<Text> {
+  too = if says_as_written { "As written, too" } else { "Too" }
   strays = player.strays(page)
   var warnings = List<Text>()
   for side in Side.all {
     found = strays.filter(stray => stray.side == side)
     if not found.is_empty() {
-      warnings.push(warning(player, called, side, name_strays(found)))
+      warnings.push(warning(too, player, called, side, name_strays(found)))
     }
   }
 
   warnings
 }
 
-fn warning(player: Instrument, called: Str, side: Side, notes: Str) -> Text {
+fn warning(too: Str, player: Instrument, called: Str, side: Side, notes: Str) -> Text {
   match side {
     :below =>
-      "Too low for the {called}: {notes}. Its lowest written note is {player.lowest.full_name()}."
-    :above => "Too high for the {called}: {notes}. Its highest written note is {player.highest.full_name()}."
+      "{too} low for the {called}: {notes}. Its lowest written note is {player.lowest.full_name()}."
+    :above => "{too} high for the {called}: {notes}. Its highest written note is {player.highest.full_name()}."
   }
 }
 
