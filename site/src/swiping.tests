@@ -2,6 +2,7 @@
 import test_tabs { BrowserTab, css, open_blank_tab, wait }
 import ./sound/listening { QuietSpeaker, last_heard }
 import ./sound/synthesizer { Speaker }
+import ./sound/tones { Voice }
 
 with test_tabs, Speaker = QuietSpeaker {}
 
@@ -51,4 +52,107 @@ test "a swipe from the clarinet's note 8 scrolls, and after a tap that note can 
 
   expect swipe(tab, "clarinet", 8, 3.5).abs() <= 2.0
   expect pitch_of(tab, 8) == "A4"
+}
+
+const staves: List<(Text, Voice)> = [
+  ("concert", :piano),
+  ("flute", :wind(:flute)),
+  ("clarinet", :wind(:clarinet)),
+  ("horn", :wind(:horn)),
+  ("saxophone", :wind(:saxophone)),
+]
+
+// What a swipe has to leave alone: the tune, its history, the selected note and the sound.
+fn state_of(tab: BrowserTab) -> (Text?, Bool, Text?, Int, Int) {
+  (
+    tab.attribute(css("#line-concert .staff"), "aria-label"),
+    tab.is_disabled(css("#editor button", text: "Undo")),
+    selected(tab),
+    Speaker.play.calls.size,
+    Speaker.silence.calls.size,
+  )
+}
+
+// How far up and how far right.
+const swipes: List<(F64, F64)> = [
+  (120.0, 0.0), (-120.0, 0.0), (40.0, 20.0), (0.0, -40.0), (-40.0, 0.0),
+]
+
+test "a swipe in any direction, from any note but the selected one, does nothing but scroll" {
+  set_time_limit(120s)
+  seat = each(0..5)
+  (line, _) = staves[seat]
+  chosen = 3 * seat + 1
+  tab = open_on_a_phone()
+  tab.tap(note_on(line, chosen))
+  tab.tap("Hear all four parts")
+  before = state_of(tab)
+  for number in 1..=13 {
+    if number == chosen { continue }
+    (up, right) = swipes[(number + seat) % swipes.size]
+    scrolled = swipe(tab, line, number, up, right: right)
+    expect state_of(tab) == before
+
+    // The browser lets a finger go a little way before the page follows it.
+    expect (scrolled - up).abs() <= 20.0
+  }
+}
+
+test "on any staff, a tap selects a note and sounds it once, and then any staff can drag it" {
+  set_time_limit(120s)
+  tab = open_on_a_phone()
+  for seat, (number, height, moved) in [
+    (2, 64, "G4"),
+    (5, 69, "C5"),
+    (6, 65, "A4"),
+    (12, 63, "G4"),
+    (13, 67, "B♭4"),
+  ] {
+    (line, voice) = staves[seat]
+
+    // The second tap is on a note that's already selected. A finger often slips a little.
+    for slip in [6.0, 0.0] {
+      sounds = Speaker.play.calls.size
+      expect swipe(tab, line, number, slip) == 0.0
+      expect selected(tab) == "Your tune, note {number}"
+      expect Speaker.play.calls.size == sounds + 1 and last_heard(voice) == [height]
+    }
+
+    expect swipe(tab, staves[(seat + 2) % 5].0, number, 7.0).abs() <= 2.0
+    expect pitch_of(tab, number) == moved
+  }
+}
+
+// The browser doesn't scroll for a second finger, and so doesn't say that it has swiped.
+test "while one finger drags a note, another's swipe does nothing, and its tap ends the drag" {
+  (held, other) = (note_on("horn", 1), note_on("horn", 8))
+  tab = open_on_a_phone()
+  tab.finger_down(held, 9.0, 15.0)
+  tab.finger_move(held, 9.0, 8.0)
+  before = state_of(tab)
+  tab.finger_down(other, 9.0, 15.0, finger: 2)
+  tab.finger_move(other, 9.0, -45.0, finger: 2)
+  tab.finger_up(finger: 2)
+  expect state_of(tab) == before
+
+  tab.finger_down(other, 9.0, 15.0, finger: 2)
+  tab.finger_up(finger: 2)
+  tab.finger_move(held, 9.0, -20.0)
+  tab.finger_up()
+  expect selected(tab) == "Your tune, note 8" and last_heard(:wind(:horn)) == [68]
+  expect (pitch_of(tab, 1), pitch_of(tab, 8)) == ("F4", "G♯4")
+}
+
+test "a mouse in the score, and a finger in the second chapter, drag any note at once" {
+  tab = open_on_a_phone()
+  tab.point_at(note_on("horn", 8), 9.0, 15.0)
+  tab.pointer_down()
+  tab.point_at(note_on("horn", 8), 9.0, 8.0)
+  tab.pointer_up()
+  expect pitch_of(tab, 8) == "B♭4"
+
+  tab.finger_down("Your tune, note 2", 9.0, 30.0)
+  tab.finger_move("Your tune, note 2", 9.0, 5.0)
+  tab.finger_up()
+  expect pitch_of(tab, 2) == "C5"
 }
