@@ -38,6 +38,12 @@ Semitone down and Semitone up, in the score, move every note of the reader's tun
 
 Each part rings the same notes in both of the score's views, going by what its player really reads. Under Transposed back its warnings still name the written notes, and so they begin "As written, too low" or "As written, too high". The parts' announcements of a simpler key are hidden there.
 
+## A finger in the score
+
+Nobody can tell a swipe from a drag. So in the score a finger drags only the selected note, on any of the five staves. A swipe that starts on another note scrolls the page, and doesn't select, sound, stop or change anything. A tap selects a note and sounds it.
+
+**The rule's limit** is that a swipe which starts on the selected note still drags it, and doesn't scroll. One note is always selected, which at first is note 1. A mouse or a pen picks up any note at once, and so does a finger on the second chapter's staff.
+
 ## Whether a part will do
 
 The last chapter knows twelve instruments, and its table gives each one's distance and limits. The other chapters keep to four of them. The reader chooses what she plays and what the part says, and her choices outlast any change to the tune, and Ctrl+Z.
@@ -76,6 +82,7 @@ These are the tests of what the page shows and plays:
 - **The chapters together.** site/src/every_staff.tests reshapes a tune and reads every staff that shows it. It works out afresh what each should show, play, ring, name in a warning and announce, in both of the score's views. It does that for four chosen tunes, and with `--browser` for generated ones. It also checks the last chapter's answer and lists for all 144 pairs of choices, on one tune.
 - **The semitone buttons.** site/src/semitones.tests reads back the keys and the notes after each kind of press, goes there and back from all six keys whose names the buttons wouldn't choose, and checks undo, the limits and that the labels fit a phone.
 - **The score stays still.** The staff or the control that the reader is using stays within 2 pixels of where it is in the window, and her own scrolling is never undone. site/src/holding_still.tests moves notes on all five staves. test/hold_still.py uses the built page's notes and controls at a phone's width and a desktop's, with scroll anchoring on and off, and measures them in every frame.
+- **Swipes and taps.** site/src/swiping.tests swipes from every note of the score but the selected one, taps and drags on each staff, and adds a second finger. The touch screen is emulated, and no real phone or pen has been tried.
 - **The names.** site/src/legible_names.tests measures every staff's names in every song, with all the notes raised or lowered, at widths from 360 to 1280 pixels. It sees only the fonts that its browser has.
 - **The last chapter on a phone.** site/src/in_view.tests checks that the highest and the lowest part that a reader can make stay in view in a window 360 pixels wide, and that the choices have room. site/src/essay/buying_guide.tests checks the table's facts and its height.
 - **The rest,** against answers that were worked out by hand: the wording, dragging, touch, keys, undo, guessing, that the buttons which step a note or a guess stay still, and which tones each button asks for.

@@ -70,6 +70,12 @@ class Reader:
     def touch(self, kind, *points):
         self.page.call("Input.dispatchTouchEvent", type=kind, touchPoints=points)
 
+    def tap(self, target):
+        x, y = self.ask("middle", target)
+        self.touch("touchStart", {"x": x, "y": y})
+        self.touch("touchEnd")
+        self.ask("frames", 2)
+
     @contextlib.contextmanager
     def dragging(self, x, y, to_y, by_finger=False):
         if by_finger:

@@ -115,7 +115,8 @@ test "a staff stays still under a finger, and when what the finger did is undone
   note = "Horn in F, note 3"
   tab = open_at(note)
 
-  // A finger leaves the focus where it was.
+  // A finger's drag leaves the focus where it was.
+  tab.tap(note)
   tab.focus("Clarinet in B♭, note 1")
   before = lines_of(tab, "horn")
 

@@ -22,6 +22,11 @@ fn note_on(line: Str, number: Int) -> Text { css("#line-{line} .handle:nth-of-ty
 fn swipe(tab: BrowserTab, line: Str, number: Int, up: F64, right: F64 = 0.0) -> F64 {
   (note, staff) = (note_on(line, number), css("#line-{line} .lines"))
   box = tab.bounding_box(note)
+  if not (250.0 < box.y < 550.0) {
+    tab.hover(note)
+    tab.scroll_by(note, 0.0, tab.bounding_box(note).y - 400.0)
+  }
+
   (x, y) = (box.width / 2.0, box.height / 2.0)
   tab.finger_down(note, x, y)
   before = tab.bounding_box(staff).y

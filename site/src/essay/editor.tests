@@ -85,10 +85,14 @@ type Interruption = turn_phone | new_song | new_key | arrow_key | escape | undo
 
 test "whatever interrupts a drag, the chapters agree afterward, and it can all be undone" {
   set_time_limit(120s)
-  handle = css(each("#tune-9", "#part-horn-9"))
+  is_in_score = each(false, true)
+  handle = css(if is_in_score { "#part-horn-9" } else { "#tune-9" })
   (width, height) = each((390, 800), (800, 390))
   tab = open_tab("/")
   tab.resize(width, height)
+
+  // In the score, a finger drags only the selected note.
+  if is_in_score { tab.tap(handle) }
   tab.finger_down(handle, 8.0, 20.0)
   tab.finger_move(handle, 8.0, 0.0)
   expect names(tab) != mountain_king

@@ -7,6 +7,7 @@
   user-select: none;
 }
 
+.handle.scrolls { touch-action: manipulation; }
 .handle:hover { background: color-mix(in srgb, var(--voice, var(--primary)) 10%, transparent); }
 
 .selected {

@@ -39,7 +39,9 @@ pub view Score() {
     </p>
     <p>
       "Pick a key, and watch a sharp in one part turn into a natural in another. Try five sharps or more, and "
-      "try another octave. You can drag a note on any of these staves, and the other four will follow."
+      "try another octave. You can drag a note on any of these staves, and the other four will follow. "
+      "With a finger, tap a note to select it before you drag it, since a swipe from any other note scrolls "
+      "the page."
     </p>
     <p>
       "If a note is just out of someone’s range, "
@@ -199,6 +201,14 @@ view Music(
       strays={strays}
       sounding={playback.position_in([:score, :solo(voice)])}
     />
-    <NoteHandles id={id} label={label} page={page} first={0} frame={@frame} voice={voice}/>
+    <NoteHandles
+      id={id}
+      label={label}
+      page={page}
+      first={0}
+      frame={@frame}
+      voice={voice}
+      needs_a_tap={true}
+    />
   </div>
 }
