@@ -44,6 +44,8 @@ Nobody can tell a swipe from a drag. So in the score a finger drags only the sel
 
 **The rule's limit** is that a swipe which starts on the selected note still drags it, and doesn't scroll. One note is always selected, which at first is note 1. A mouse or a pen picks up any note at once, and so does a finger on the second chapter's staff.
 
+The score's controls have an Undo and a Redo, which share the second chapter's history and are disabled when its buttons are.
+
 ## Whether a part will do
 
 The last chapter knows twelve instruments, and its table gives each one's distance and limits. The other chapters keep to four of them. The reader chooses what she plays and what the part says, and her choices outlast any change to the tune, and Ctrl+Z.

@@ -76,6 +76,21 @@ def step_down_by_semitones(reader):
         expect_equal(reader.pitch("#concert-0"), keynote)
 
 
+def undo_and_redo_by_button(reader):
+    # One of the steps is another song, which on a phone takes a line out of the second chapter.
+    reader.ask("choose", "Start from", "Twinkle, Twinkle, Little Star")
+    for control in "C♯ major", "Octave down":
+        reader.scroll_to(control)
+        reader.click(control)
+    for control, keynotes in ("Undo", ["C♯4", "C4", "D4"]), ("Redo", ["C4", "C♯4", "C♯3"]):
+        reader.scroll_to(control)
+        reader.watch(control)
+        for keynote in keynotes:
+            reader.click(control)
+            reader.expect_still(f"on the way to {keynote}")
+            expect_equal(reader.pitch("#concert-0"), keynote)
+
+
 def scroll_after_a_press(reader):
     reader.scroll_to("G♯ minor")
     reader.click("G♯ minor")
@@ -170,6 +185,7 @@ CASES = [
     step_a_note_and_undo,
     press_the_controls,
     step_down_by_semitones,
+    undo_and_redo_by_button,
     scroll_after_a_press,
     press_at_the_foot_of_the_score,
     undo_with_nothing_focused,

@@ -4,6 +4,7 @@ import ./music/instrument { quartet }
 import ./sight_reading { sight_read }
 import ./sound/listening { QuietSpeaker, last_heard }
 import ./sound/synthesizer { Speaker }
+import ./undoing { undo_in }
 
 with test_tabs, Speaker = QuietSpeaker {}
 
@@ -192,7 +193,7 @@ test "another key or a fresh start forgets her name for a key, and undoing that 
   tab.click(each("D minor", "Start over"))
   expect press(tab, up) == ["E♭ minor"]
 
-  for _ in 0..2 { tab.click("Undo") }
+  for _ in 0..2 { tab.click(undo_in("#editor")) }
   expect press(tab, up, times: 2) == ["D minor", "D♯ minor"]
 }
 
@@ -201,6 +202,6 @@ test "picking the key that she's already in is still no change, and no step to u
   tab.click("D♯ minor")
   expect press(tab, up) == ["E minor"]
   tab.click("E minor")
-  tab.click("Undo")
+  tab.click(undo_in("#editor"))
   expect chosen_key(tab) == "D♯ minor"
 }

@@ -3,6 +3,7 @@ import test_tabs { BrowserTab, css, open_blank_tab, wait }
 import ./sound/listening { QuietSpeaker, last_heard }
 import ./sound/synthesizer { Speaker }
 import ./sound/tones { Voice }
+import ./undoing { redo_in, undo_in }
 
 with test_tabs, Speaker = QuietSpeaker {}
 
@@ -47,7 +48,7 @@ fn selected(tab: BrowserTab) -> Text? { tab.attribute(css("#editor .selected"), 
 test "a swipe from the clarinet's note 8 scrolls, and after a tap that note can be dragged" {
   tab = open_on_a_phone()
   scrolled = swipe(tab, "clarinet", 8, 200.0)
-  expect pitch_of(tab, 8) == "G♯4" and tab.is_disabled(css("#editor button", text: "Undo"))
+  expect pitch_of(tab, 8) == "G♯4" and tab.is_disabled(undo_in("#editor"))
   expect scrolled > 150.0
   expect Speaker.play.calls.is_empty() and selected(tab) == "Your tune, note 1"
 
@@ -56,6 +57,11 @@ test "a swipe from the clarinet's note 8 scrolls, and after a tap that note can 
   expect Speaker.play.calls.size == 1 and last_heard(:wind(:clarinet)) == [68]
 
   expect swipe(tab, "clarinet", 8, 3.5).abs() <= 2.0
+  expect pitch_of(tab, 8) == "A4"
+
+  tab.tap(undo_in("#score"))
+  expect pitch_of(tab, 8) == "G♯4"
+  tab.tap(redo_in("#score"))
   expect pitch_of(tab, 8) == "A4"
 }
 
@@ -71,7 +77,7 @@ const staves: List<(Text, Voice)> = [
 fn state_of(tab: BrowserTab) -> (Text?, Bool, Text?, Int, Int) {
   (
     tab.attribute(css("#line-concert .staff"), "aria-label"),
-    tab.is_disabled(css("#editor button", text: "Undo")),
+    tab.is_disabled(undo_in("#editor")),
     selected(tab),
     Speaker.play.calls.size,
     Speaker.silence.calls.size,

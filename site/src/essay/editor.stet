@@ -9,6 +9,7 @@ import ./chapter { Chapter }
 import ./draft
 import ./note_handles { NoteHandles }
 import ./screen
+import ./undo_buttons { RedoButton, UndoButton }
 
 const inflections: List<Inflection> = [-1, 0, 1]
 
@@ -47,22 +48,8 @@ pub view Editor() {
           </select>
         </label>
         <div class="row">
-          <button
-            type="button"
-            class="ghost"
-            disabled={not draft.can_undo}
-            on.click={draft.go_back()}
-          >
-            <Icon name={icons.undo_2}/>"Undo"
-          </button>
-          <button
-            type="button"
-            class="ghost"
-            disabled={not draft.can_redo}
-            on.click={draft.go_forward()}
-          >
-            <Icon name={icons.redo_2}/>"Redo"
-          </button>
+          <UndoButton class="ghost"/>
+          <RedoButton class="ghost"/>
           <button
             type="button"
             class="ghost"

@@ -3,6 +3,7 @@ import ../reading { read_staff }
 import ../sight_reading { sight_read, written_out }
 import ../sound/listening { QuietSpeaker, last_heard }
 import ../sound/synthesizer { Speaker }
+import ../undoing { redo_in, undo_in }
 
 with test_tabs, Speaker = QuietSpeaker {}
 
@@ -35,9 +36,9 @@ test "a dragged note follows the pointer and is heard, and the whole drag is one
   tab.pointer_up()
   expect read_staff(tab, "#editor") == "bB4 | B4 E4 F4 G4 A4 F4 A4 #G4 E4 G4 nG4 bE4 G4"
   expect last_heard(:piano) == [70]
-  tab.click("Undo")
-  expect names(tab) == mountain_king and tab.is_disabled("Undo")
-  tab.click("Redo")
+  tab.click(undo_in("#editor"))
+  expect names(tab) == mountain_king and tab.is_disabled(undo_in("#editor"))
+  tab.click(redo_in("#editor"))
   expect names(tab) == "B♭ E F G A F A G♯ E G♯ G E♭ G"
 }
 
@@ -45,7 +46,7 @@ test "a note that's dragged away and back keeps its accidental, and leaves nothi
   tab = open_tab("/")
   carry(tab, 7, [3, 0])
   tab.pointer_up()
-  expect names(tab) == mountain_king and tab.is_disabled("Undo")
+  expect names(tab) == mountain_king and tab.is_disabled(undo_in("#editor"))
 }
 
 test "Escape or Undo in the middle of a drag puts the note back for good" {
@@ -55,7 +56,7 @@ test "Escape or Undo in the middle of a drag puts the note back for good" {
   tab.press(each("escape", "ctrl+z"))
   tab.point_at(css("#editor"), 300.0, 20.0)
   tab.pointer_up()
-  expect names(tab) == mountain_king and tab.is_disabled("Undo")
+  expect names(tab) == mountain_king and tab.is_disabled(undo_in("#editor"))
 }
 
 test "a touch that the browser takes over puts the note back" {
@@ -65,7 +66,7 @@ test "a touch that the browser takes over puts the note back" {
   tab.finger_move(css("#editor"), x, y - 40.0)
   expect names(tab) != mountain_king
   tab.cancel_touch()
-  expect names(tab) == mountain_king and tab.is_disabled("Undo")
+  expect names(tab) == mountain_king and tab.is_disabled(undo_in("#editor"))
 }
 
 test "a note that's held while a phone is turned reaches the other chapters, and can be undone" {
@@ -77,7 +78,7 @@ test "a note that's held while a phone is turned reaches the other chapters, and
   tab.finger_up()
   expect names(tab) == "D E F G A F A G♯ E C G E♭ G"
   expect tab.texts(css("#guess .name")).join(" ") == names(tab)
-  tab.click("Undo")
+  tab.click(undo_in("#editor"))
   expect names(tab) == mountain_king
 }
 
@@ -111,7 +112,7 @@ test "whatever interrupts a drag, the chapters agree afterward, and it can all b
     expect tab.texts(css("{staff} .name")).join(" ") == names(tab)
   }
 
-  while tab.is_enabled("Undo") { tab.click("Undo") }
+  while tab.is_enabled(undo_in("#editor")) { tab.click(undo_in("#editor")) }
   expect names(tab) == mountain_king
 }
 
@@ -126,7 +127,7 @@ test "a second finger takes over, and each finger's change is its own step" {
   tab.finger_move(css("#editor"), second_to.0, second_to.1, finger: 2)
   tab.finger_up(finger: 2)
   expect names(tab) == "A E F G D F A G♯ E G♯ G E♭ G"
-  tab.click("Undo")
+  tab.click(undo_in("#editor"))
   expect names(tab) == "A E F G A F A G♯ E G♯ G E♭ G"
 }
 
@@ -163,7 +164,7 @@ test "a shorter song can be chosen while the last note is selected, and that can
   tab.press_in("Your tune, note 13", "up")
   tab.type("Start from", "Für Elise")
   expect names(tab) == "E D♯ E D♯ E B D C A" and tab.is_visible("Note 1")
-  tab.click("Undo")
+  tab.click(undo_in("#editor"))
   expect names(tab) == "D E F G A F A G♯ E G♯ G E♭ A" and tab.value("Start from") == "mountain_king"
 }
 

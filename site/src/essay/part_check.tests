@@ -3,6 +3,7 @@ import ../reading { read_staff }
 import ../sight_reading { sight_read, written_out }
 import ../sound/listening { QuietSpeaker, last_heard }
 import ../sound/synthesizer { Speaker }
+import ../undoing { undo_in }
 
 with test_tabs, Speaker = QuietSpeaker {}
 
@@ -149,7 +150,7 @@ test "the notes can't be dragged, and Transposed back leaves them alone" {
   tab = open_with("Flute", "Piccolo")
   before = (played(tab, in_hand), played(tab, needed), remarks(tab))
   tab.drag(css("{in_hand} .note:first-child .glide > path:not(.stem)"), css("{needed} .staff"))
-  expect tab.is_disabled("Undo") and tab.count(css("#part-check .handle")) == 0
+  expect tab.is_disabled(undo_in("#editor")) and tab.count(css("#part-check .handle")) == 0
 
   tab.click("Transposed back")
   expect (played(tab, in_hand), played(tab, needed), remarks(tab)) == before
@@ -166,7 +167,9 @@ test "the choices outlast any change to the tune, and Ctrl+Z undoes only the tun
 
   tab.type("The part says", "Oboe")
   for _ in 0..6 { tab.press_in("The part says", "ctrl+z") }
-  expect tab.is_disabled("Undo") and choices(tab) == ["oboe", "oboe"] and answer_in(tab) == yes
+  expect tab.is_disabled(undo_in("#editor"))
+    and choices(tab) == ["oboe", "oboe"]
+    and answer_in(tab) == yes
 }
 
 test "each button plays its staff on her instrument against the piano, and lights its notes" {

@@ -17,6 +17,7 @@ import ./portraits { Portrait }
 import ./remarks { Announcement, Remarks }
 import ./screen
 import ./steady { Steady }
+import ./undo_buttons { RedoButton, UndoButton }
 
 // Undoing a new key can change a staff's size a little, so it's held by its middle line.
 const middle_line = ".lines line:nth-child(3)"
@@ -76,6 +77,8 @@ view Controls() {
       <SemitoneButton by={1}><Icon name={icons.chevron_up}/>"Semitone up"</SemitoneButton>
       <OctaveButton by={-1}><Icon name={icons.arrow_down}/>"Octave down"</OctaveButton>
       <OctaveButton by={1}><Icon name={icons.arrow_up}/>"Octave up"</OctaveButton>
+      <UndoButton/>
+      <RedoButton/>
     </div>
     <div class="segmented" role="group" aria-label="How to show the parts">
       <button

@@ -1,0 +1,52 @@
+// The second chapter and the score each have an Undo and a Redo, and they share one history.
+import test_tabs { BrowserTab, css, open_tab }
+import ./sound/listening { QuietSpeaker }
+import ./sound/synthesizer { Speaker }
+
+with test_tabs, Speaker = QuietSpeaker {}
+
+pub fn undo_in(figure: Str) -> Text { css("{figure} button", text: "Undo") }
+
+pub fn redo_in(figure: Str) -> Text { css("{figure} button", text: "Redo") }
+
+fn expect_enabled(tab: BrowserTab, can_undo: Bool, can_redo: Bool) {
+  for figure in ["#editor", "#score"] {
+    expect (tab.is_enabled(undo_in(figure)), tab.is_enabled(redo_in(figure)))
+      == (can_undo, can_redo)
+  }
+}
+
+fn first_note(tab: BrowserTab) -> Text? { tab.attribute("Your tune, note 1", "aria-valuetext") }
+
+test "the score's Undo takes back an octave and its warning, and stays still" {
+  undo = undo_in("#score")
+  tab = open_tab("/")
+  tab.resize(each(390, 1280), 800)
+  expect_enabled(tab, false, false)
+  tab.click("Octave down")
+  expect tab.count(css("#line-flute .range-warning")) == 1
+
+  tab.hover(undo)
+  before = tab.bounding_box(undo).y
+  tab.click(undo)
+  expect first_note(tab) == "D4" and tab.count(css(".range-warning")) == 0
+  expect (tab.bounding_box(undo).y - before).abs() <= 2.0
+  expect_enabled(tab, false, true)
+}
+
+test "either chapter's buttons undo and redo what was done in the other" {
+  tab = open_tab("/")
+  tab.click("Move the note up")
+  tab.click("Octave up")
+  expect_enabled(tab, true, false)
+  for (button, note, can_undo, can_redo) in [
+    (undo_in("#editor"), "E4", true, true),
+    (undo_in("#score"), "D4", false, true),
+    (redo_in("#editor"), "E4", true, true),
+    (redo_in("#score"), "E5", true, false),
+  ] {
+    tab.click(button)
+    expect first_note(tab) == note
+    expect_enabled(tab, can_undo, can_redo)
+  }
+}
