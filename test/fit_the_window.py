@@ -5,18 +5,20 @@ This is a script because a page test can't change the browser's default font.
 """
 import os
 import sys
+from concurrent.futures import ThreadPoolExecutor
 
 sys.dont_write_bytecode = True
 
 from chromium import browser_for
-from reader import new_reader
+from reader import DESKTOP, new_reader
 
 # Lists whatever sticks out of the thing that should hold it.
 MISFITS = """async () => {
   await frames(2)
   const found = [], page = document.documentElement
   const expectInside = (inner, outer, complaint) => {
-    const excess = Math.max(outer.left - inner.left, inner.right - outer.right)
+    const above = outer.top - inner.top || 0, below = inner.bottom - outer.bottom || 0
+    const excess = Math.max(outer.left - inner.left, inner.right - outer.right, above, below)
     if (excess > 0.5) found.push(`${complaint} by ${Math.round(excess)} px`)
   }
   const insideMargins = figure => {
@@ -40,15 +42,53 @@ MISFITS = """async () => {
 }"""
 
 
-def main():
+def leave_it_fresh(_reader):
+    pass
+
+
+def bring_out_the_longest_words(reader):
+    """Gives the page its longest names, keys and remarks, and the button that a right guess earns."""
+    reader.ask("choose", "I play", "Soprano Saxophone in B♭")
+    reader.ask("choose", "The part says", "Baritone Saxophone in E♭")
+    for control in [
+        "A♯ minor", "Octave up", "Respell a part if it has a simpler key", "#rehearsal .slip:last-child",
+        "#tune-1", "#editor .segmented :last-child",
+        *[f"#guess {it}" for tab in (1, 2, 3) for it in (f"[role=tab]:nth-of-type({tab})", ".ghost")],
+    ]:
+        reader.scroll_to(control)
+        reader.click(control)
+    assert reader.ask("it => labelOf(find(it))", "#guess figcaption button") == "Try the saxophone"
+
+
+# The narrowest window that each default font has to fit.
+NARROWEST = {16: 320, 18: 360, 20: 360}
+
+# Phones get the most tries. The rest are on each side of every change of layout, in any font.
+WIDTHS = [*range(320, 500, 10), 560, 640, 641, 700, 701, 800, 801, 900, 901, 1024, 1200, 1350, 1500]
+
+
+def complaints_for(has_touch):
     complaints = []
     with browser_for(os.environ["SITE"]) as browser:
-        for width, font in (320, 16), (360, 16), (360, 20), (390, 20):
-            with new_reader(browser, (width, 800), has_anchoring=True) as reader:
-                reader.page.call("Emulation.setTouchEmulationEnabled", enabled=True)
-                reader.page.call("Emulation.setScrollbarsHidden", hidden=True)
-                reader.page.call("Page.setFontSizes", fontSizes={"standard": font})
-                complaints += [f"{width} px, font {font}: {it}" for it in reader.ask(MISFITS)]
+        for prepare in leave_it_fresh, bring_out_the_longest_words:
+            with new_reader(browser, DESKTOP, has_anchoring=True) as reader:
+                prepare(reader)
+
+                # A touch screen has larger buttons, and a mouse has a scroll bar.
+                reader.page.call("Emulation.setTouchEmulationEnabled", enabled=has_touch)
+                reader.page.call("Emulation.setScrollbarsHidden", hidden=has_touch)
+                for font, narrowest in NARROWEST.items():
+                    reader.page.call("Page.setFontSizes", fontSizes={"standard": font})
+                    for width in WIDTHS[WIDTHS.index(narrowest):]:
+                        reader.resize((width, 800))
+                        case = f"{prepare.__name__}, {width} px, font {font}, touch {has_touch}"
+                        complaints += [f"{case}: {misfit}" for misfit in reader.ask(MISFITS)]
+    return complaints
+
+
+def main():
+    with ThreadPoolExecutor() as pool:
+        complaints = sum(pool.map(complaints_for, [True, False]), [])
 
     print(*complaints, f"{len(complaints)} things don't fit.", sep="\n")
     return 1 if complaints else 0

@@ -49,6 +49,13 @@ class Reader:
     def ask(self, helper, *arguments):
         return self.page.evaluate(f"({helper})(...{json.dumps(arguments)})")
 
+    def resize(self, size):
+        self.size = width, height = size
+        self.page.call(
+            "Emulation.setDeviceMetricsOverride",
+            width=width, height=height, deviceScaleFactor=1, mobile=False,
+        )
+
     def scroll_to(self, target, share=0.5):
         """Brings the target this far down the window, unless it sticks to the window first."""
         self.ask("(it, share) => scrollBy(0, middle(it)[1] - share * innerHeight)", target, share)
@@ -107,11 +114,7 @@ class Reader:
 @contextlib.contextmanager
 def new_reader(browser, size, has_anchoring):
     with browser.new_page(HELPERS + ("" if has_anchoring else NO_ANCHORING)) as page:
-        width, height = size
-        page.call(
-            "Emulation.setDeviceMetricsOverride",
-            width=width, height=height, deviceScaleFactor=1, mobile=False,
-        )
         reader = Reader(page, size, has_anchoring)
+        reader.resize(size)
         reader.ask("async () => { while (!find('#score')) await frames(1); await frames(2) }")
         yield reader
