@@ -46,6 +46,10 @@ Nobody can tell a swipe from a drag. So in the score a finger drags only the sel
 
 The score's controls have an Undo and a Redo, which share the second chapter's history and are disabled when its buttons are.
 
+## Small windows
+
+The page never scrolls sideways from 320 pixels up with the usual font, or from 360 up with a default font of up to 20 pixels. At those sizes each button shows its whole label, on two lines if need be, and stays inside its figure's margins.
+
 ## Whether a part will do
 
 The last chapter knows twelve instruments, and its table gives each one's distance and limits. The other chapters keep to four of them. The reader chooses what she plays and what the part says, and her choices outlast any change to the tune, and Ctrl+Z.
@@ -86,6 +90,7 @@ These are the tests of what the page shows and plays:
 - **The score stays still.** The staff or the control that the reader is using stays within 2 pixels of where it is in the window, and her own scrolling is never undone. site/src/holding_still.tests moves notes on all five staves. test/hold_still.py uses the built page's notes and controls at a phone's width and a desktop's, with scroll anchoring on and off, and measures them in every frame.
 - **Swipes and taps.** site/src/swiping.tests swipes from every note of the score but the selected one, taps and drags on each staff, and adds a second finger. The touch screen is emulated, and no real phone or pen has been tried.
 - **The names.** site/src/legible_names.tests measures every staff's names in every song, with all the notes raised or lowered, at widths from 360 to 1280 pixels. It sees only the fonts that its browser has.
+- **Small windows.** test/fit_the_window.py measures the built page, its buttons and its figures' words at widths from 320 to 1500 pixels, with default fonts of 16, 18 and 20, a touch screen and a mouse. It too sees only its browser's fonts.
 - **The last chapter on a phone.** site/src/in_view.tests checks that the highest and the lowest part that a reader can make stay in view in a window 360 pixels wide, and that the choices have room. site/src/essay/buying_guide.tests checks the table's facts and its height.
 - **The rest,** against answers that were worked out by hand: the wording, dragging, touch, keys, undo, guessing, that the buttons which step a note or a guess stay still, and which tones each button asks for.
 

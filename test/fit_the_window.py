@@ -1,5 +1,5 @@
 #!/usr/bin/env python3
-"""Checks that the built page fits its window, and that its buttons and their labels fit too.
+"""Checks that the built page fits its window, and that each figure's buttons and words fit too.
 
 This is a script because a page test can't change the browser's default font.
 """
@@ -28,6 +28,15 @@ MISFITS = """async () => {
   }
 
   expectInside({ left: 0, right: page.scrollWidth }, { left: 0, right: page.clientWidth }, "the page is too wide")
+  for (const figure of document.querySelectorAll("figure")) {
+    const texts = document.createTreeWalker(figure, NodeFilter.SHOW_TEXT), words = new Range()
+    while (texts.nextNode()) {
+      words.selectNodeContents(texts.currentNode)
+      for (const line of words.getClientRects()) {
+        expectInside(line, figure.getBoundingClientRect(), `${words} runs off #${figure.id}`)
+      }
+    }
+  }
   for (const button of document.querySelectorAll("button")) {
     const edges = button.getBoundingClientRect(), label = new Range()
     expectInside(edges, insideMargins(button.closest("figure")), `${labelOf(button)} sticks out`)
@@ -42,35 +51,48 @@ MISFITS = """async () => {
 }"""
 
 
+def press(reader, *controls):
+    for control in controls:
+        reader.scroll_to(control)
+        reader.click(control)
+
+
+def solve_guesses(reader, count):
+    for tab in range(1, count + 1):
+        press(reader, f"#guess [role=tab]:nth-of-type({tab})", "#guess .ghost")
+    assert reader.ask("() => document.querySelectorAll('#guess .tick').length") == count
+
+
 def leave_it_fresh(_reader):
     pass
 
 
+def tick_every_tab(reader):
+    solve_guesses(reader, 4)
+
+
 def bring_out_the_longest_words(reader):
-    """Gives the page its longest names, keys and remarks, and the button that a right guess earns."""
     reader.ask("choose", "I play", "Soprano Saxophone in B♭")
     reader.ask("choose", "The part says", "Baritone Saxophone in E♭")
-    for control in [
-        "A♯ minor", "Octave up", "Respell a part if it has a simpler key", "#rehearsal .slip:last-child",
-        "#tune-1", "#editor .segmented :last-child",
-        *[f"#guess {it}" for tab in (1, 2, 3) for it in (f"[role=tab]:nth-of-type({tab})", ".ghost")],
-    ]:
-        reader.scroll_to(control)
-        reader.click(control)
-    assert reader.ask("it => labelOf(find(it))", "#guess figcaption button") == "Try the saxophone"
+    press(reader, "A♯ minor", "Octave up", "Respell a part if it has a simpler key")
+    press(reader, "#tune-1", "#editor .segmented :last-child", "#rehearsal .slip:last-child")
+
+    # That brings out the button "Try the saxophone".
+    solve_guesses(reader, 3)
 
 
 # The narrowest window that each default font has to fit.
 NARROWEST = {16: 320, 18: 360, 20: 360}
 
 # Phones get the most tries. The rest are on each side of every change of layout, in any font.
-WIDTHS = [*range(320, 500, 10), 560, 640, 641, 700, 701, 800, 801, 900, 901, 1024, 1200, 1350, 1500]
+WIDTHS = [*range(320, 500, 10), 560]
+WIDTHS += [640, 641, 700, 701, 721, 788, 800, 801, 876, 900, 901, 1024, 1200, 1350, 1500]
 
 
 def complaints_for(has_touch):
     complaints = []
     with browser_for(os.environ["SITE"]) as browser:
-        for prepare in leave_it_fresh, bring_out_the_longest_words:
+        for prepare in leave_it_fresh, tick_every_tab, bring_out_the_longest_words:
             with new_reader(browser, DESKTOP, has_anchoring=True) as reader:
                 prepare(reader)
 

@@ -6,7 +6,7 @@ figure { --portrait-size: 2rem; }
 
 /* Twelve cards would be too long, so on a phone a row has its name and then one line of facts. The
    headings stick to the top of the window. */
-@media (max-width: 640px) {
+@media (max-width: 40rem) {
   figure { --portrait-size: 1.6rem; }
   #buying-guide :global(.facts) { overflow: visible; }
   #buying-guide :global(:is(table, thead, tbody)) { display: block; }

@@ -18,7 +18,9 @@ figure { --portrait-size: 2.2rem; }
 .wrong { color: var(--alarm); }
 figcaption > p { min-height: 3em; align-content: center; }
 
-@media (max-width: 640px) {
+/* The room that the tabs need goes by the reader's font. */
+@media (max-width: 40rem) {
+  .players { gap: 0; }
   .players :global([role="tab"]) { padding-inline: 0; }
   .player { flex-direction: column; gap: 0.1rem; font-size: 0.75rem; }
 }

@@ -1,5 +1,9 @@
 figure { --portrait-size: 2.6rem; }
 
+/* On a small phone, each request takes two lines. */
+.segmented { max-width: 100%; }
+.segmented button { flex: auto; line-height: 1.2; white-space: normal; }
+
 .legend { display: flex; gap: 0.4rem; align-items: center; color: var(--faint-ink); font-size: 0.9rem; }
 .dot { width: 0.9rem; height: 0.9rem; border: 2px solid currentColor; border-radius: 50%; }
 .dot.filled { margin-left: 0.7rem; background: currentColor; }

@@ -36,7 +36,13 @@ figure { --portrait-size: 2.4rem; --name-size: 14px; }
 figure > .aside { margin-bottom: 0.4rem; }
 .row { --gap: 0.5rem; }
 
-@media (max-width: 700px) {
+/* The room that "Saxophone" needs goes by the reader's font. */
+@media (max-width: 43.75rem) {
   .slips { grid-template-columns: 1fr; gap: 0.4rem; }
   .stands { grid-template-columns: repeat(2, minmax(0, 1fr)); }
+}
+
+@media (max-width: 21rem) {
+  figure { --portrait-size: 1.6rem; }
+  .player { gap: 0.3rem; }
 }

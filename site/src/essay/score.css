@@ -6,13 +6,13 @@ figure {
   align-items: start;
 }
 
-.controls { position: sticky; top: 1rem; display: grid; gap: 0.8rem; }
+.controls { position: sticky; top: 1rem; display: grid; grid-template-columns: minmax(0, 1fr); gap: 0.8rem; }
 .controls .aside { text-align: center; font-size: 0.8rem; }
-.controls .segmented, .pair { display: grid; grid-template-columns: 1fr 1fr; width: 100%; }
+.controls .segmented, .pair { display: grid; grid-template-columns: repeat(2, minmax(0, 1fr)); width: 100%; }
 .pair { gap: 0.5rem; }
 
-/* On a touch screen, the usual padding makes "Semitone down" wider than its half of the column. */
-.pair button { padding-inline: 0.25rem; }
+/* A label has just half of the column, so it gets little padding, and a second line if it needs one. */
+.controls :is(.pair, .segmented) :global(button) { padding-inline: 0.25rem; line-height: 1.2; white-space: normal; }
 
 .line + .line { margin-top: 0.6rem; padding-top: 0.6rem; border-top: 1px solid var(--edge); }
 .heading { display: flex; gap: 0.6rem; align-items: center; }
