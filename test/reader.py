@@ -17,7 +17,7 @@ HELPERS = """
   }
 
   // Waits for the page to get there, which on a busy machine can be well after the wheel turns.
-  const scrolledTo = async y => { for (let i = 0; i < 300 && scrollY < y; i++) await frames(1) }
+  const scrolledTo = async y => { for (let i = 0; i < 300 && scrollY != y; i++) await frames(1) }
 
   // Notes how far a thing's top or bottom edge gets from where it is now, in any frame.
   let watched, furthest
