@@ -10,8 +10,10 @@ data Area { whole: Text, mark: Text }
 
 var in_use: Area? = none
 
-// How far down the window the mark was last held.
-var held_at = 0.0
+// How far down the window a mark was held, and where that left the score.
+data Hold { mark: Text, at: F64, score_top: F64 }
+
+var last_hold: Hold? = none
 
 // `mark` is a selector inside this element. An event's handlers all run before the page is redrawn,
 // so it doesn't matter that these come after those of `children`.
@@ -53,16 +55,25 @@ pub action hold() {
   whole = box_of(area.whole)
   if whole.y + whole.height < 0.0 or whole.y > F64(Window.size().1) { return }
 
-  // The page scrolls by whole pixels, and what's left over each time mustn't add up.
-  mark_top = box_of(area.mark).y
-  if (mark_top - @held_at).abs() >= 1.0 { @held_at = mark_top }
   score_top = box_of("#score").y
+  at = place_for(area.mark, score_top)
 
   await next_draw()
 
   // Sticky controls could stay put while the staves beside them jump, so the score goes first.
   scroll_back("#score", score_top)
-  scroll_back(area.mark, @held_at)
+  scroll_back(area.mark, at)
+  @last_hold = Hold { mark: area.mark, at, score_top: box_of("#score").y }
+}
+
+// The page scrolls by whole pixels, and what's left over each time mustn't add up. But that's
+// forgotten once she scrolls or uses something else, since moving stuck controls by even a fraction
+// of a pixel would take the page all the way to where they come unstuck.
+fn place_for(mark: Str, score_top: F64) -> F64 {
+  top = box_of(mark).y
+  last = @last_hold else return top
+  is_as_left = last.mark == mark and last.score_top == score_top and (top - last.at).abs() < 1.0
+  if is_as_left { last.at } else { top }
 }
 
 fn box_of(selector: Str) -> page.Rect { page.rect(selector) else panic("{selector} isn't drawn") }
