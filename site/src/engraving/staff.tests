@@ -1,4 +1,5 @@
 import test_tabs { BrowserTab, open_tab }
+import ../reading { read_staff }
 import ../sight_reading { sight_read, written_out }
 import ../sound/listening { QuietSpeaker }
 import ../sound/synthesizer { Speaker }
@@ -74,4 +75,35 @@ test "a player reads each of the opening's staves" {
   expect played(tab, "#opening button.voice-clarinet") == "D4 D4 A4 A4 | B4 B4 A4-"
   expect played(tab, "#opening button.voice-horn") == "G4 G4 D5 D5 | E5 E5 D5-"
   expect played(tab, "#opening button.voice-saxophone") == "A4 A4 E5 E5 | F♯5 F♯5 E5-"
+}
+
+fn move_up(tab: BrowserTab, number: Int, steps: Int) {
+  for _ in 0..steps { tab.press_in("Your tune, note {number}", "up") }
+}
+
+test "a sharp is canceled in another octave, and then printed again" {
+  tab = open_tab("/")
+  move_up(tab, 9, 9)
+  for staff in ["#editor", "#line-concert", "#line-flute"] {
+    expect read_staff(tab, staff) == "bB4 | D4 E4 F4 G4 A4 F4 A4 #G4 nG5 #G4 nG4 bE4 G4"
+  }
+
+  expect read_staff(tab, "#line-clarinet") == "#F5 | E4 F4 G4 A4 B4 G4 B4 #A4 nA5 #A4 nA4 nF4 A4"
+  expect read_staff(tab, "#line-horn") == "| A4 B4 C5 D5 E5 C5 E5 #D5 nD6 #D5 nD5 bB4 D5"
+  expect read_staff(tab, "#line-saxophone")
+    == "#F5 #C5 | B4 C5 D5 E5 F5 D5 F5 #E5 nE6 #E5 nE5 nC5 E5"
+}
+
+test "another octave may need the signature's own sharp, but needs nothing if it agrees" {
+  tab = open_tab("/")
+  move_up(tab, 13, 5)
+  move_up(tab, 2, 6)
+  for staff in ["#editor", "#line-concert", "#line-flute"] {
+    expect read_staff(tab, staff) == "bB4 | D4 D5 F4 G4 A4 F4 A4 #G4 E4 G4 nG4 bE4 nE5"
+  }
+
+  expect read_staff(tab, "#line-clarinet") == "#F5 | E4 E5 G4 A4 B4 G4 B4 #A4 F4 A4 nA4 nF4 #F5"
+  expect read_staff(tab, "#line-horn") == "| A4 A5 C5 D5 E5 C5 E5 #D5 B4 D5 nD5 bB4 nB5"
+  expect read_staff(tab, "#line-saxophone")
+    == "#F5 #C5 | B4 B5 D5 E5 F5 D5 F5 #E5 C5 E5 nE5 nC5 #C6"
 }
