@@ -137,6 +137,12 @@ pub fn sight_read(tab: BrowserTab, within: Str) -> List<ReadNote> {
 
     in_force = notes.last_where(it => it.step == step and it.bar == bar)?.accidental
       else signature.filter(sign => sign.step % 7 == step % 7).sum(sign => sign.semitones)
+
+    // Some players carry an accidental through every octave of its bar, and must get the same note.
+    if own.is_empty() and notes.last_where(it => it.step % 7 == step % 7 and it.bar == bar) is some(last) {
+      expect last.accidental == in_force
+    }
+
     is_dotted = dots.any(dot => head.x < dot.x < head.x + 3.0 and (dot.y - head.y).abs() < 1.2)
     notes.push(ReadNote {
       step,

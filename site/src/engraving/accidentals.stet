@@ -7,6 +7,9 @@ import ../music/pitch
 // One sign of a key signature.
 pub data Sign { step: Int, accidental: Int }
 
+// Players differ on what an accidental applies to, for the rest of its bar.
+pub type Habit = own_line | every_octave
+
 // Where a treble staff has them: F5 C5 G5 D5 A4 E5 B4, and B4 E5 A4 D5 G4 C5 F4.
 const sharp_steps = [38, 35, 39, 36, 33, 37, 34]
 const flat_steps = [34, 37, 33, 36, 32, 35, 31]
@@ -66,17 +69,23 @@ pub proof fn signature_shows_the_key(key: Key, step: Int) {
 }
 
 // A player sees only what's printed. From the note at `position`, she looks back for an accidental
-// on this line. If she comes to a bar line first, she goes by the signs of the signature.
-spec fn as_read(melody: Melody, step: Int, position: Size) -> Int {
+// that she'd apply to this line. If she comes to a bar line first, she goes by the signs of the
+// signature.
+spec fn as_read(melody: Melody, habit: Habit, step: Int, position: Size) -> Int {
   require position < melody.notes.size
 
   note = melody.notes[position]
-  if note.pitch.step == step and printed(melody, position) is some(sign) { return sign }
+  applies = match habit {
+    :own_line => note.pitch.step == step
+    :every_octave => note.pitch.step.floor_mod(7) == step.floor_mod(7)
+  }
+
+  if applies and printed(melody, position) is some(sign) { return sign }
   if position == 0 or melody.notes[position - 1].bar != note.bar {
     return by_signs(signature(melody.key), step)
   }
 
-  as_read(melody, step, position - 1)
+  as_read(melody, habit, step, position - 1)
 }
 
 // This only rules out numbers so large that they overflow.
@@ -89,18 +98,18 @@ spec fn can_be_printed(melody: Melody) -> Bool {
 proof fn reader_keeps_up(melody: Melody, step: Int, position: Size) {
   require position < melody.notes.size
   require can_be_printed(melody) and melody.key.accidental_at(step) returns _
-  claim as_read(melody, step, position)
+  claim as_read(melody, :own_line, step, position)
     == in_force(melody, step, melody.notes[position].bar, position + 1)
 
   signature_shows_the_key(melody.key, step)
   if position > 0 { reader_keeps_up(melody, step, position - 1) }
 }
 
-pub proof fn reads_as_meant(melody: Melody, position: Size) {
+pub proof fn reads_as_meant(melody: Melody, habit: Habit, position: Size) {
   require position < melody.notes.size and can_be_printed(melody)
 
   spec note = melody.notes[position]
-  claim as_read(melody, note.pitch.step, position) == note.pitch.accidental
+  claim as_read(melody, habit, note.pitch.step, position) == note.pitch.accidental
 
   reader_keeps_up(melody, note.pitch.step, position)
 }

@@ -1,5 +1,6 @@
 import ../music/helpers { melody_of }
-import ../music/pitch { Pitch }
+import ../music/melody { Note }
+import ../music/pitch { Letter, Pitch }
 
 fn signature_of(fifths: Int) -> Text {
   signature(Key { fifths, mode: :major })
@@ -43,4 +44,41 @@ test "a bar line cancels an accidental even if the bars are numbered out of orde
   var melody = melody_of(0, "G#4 | A4 | G#4")
   melody.notes[2].bar = 0
   expect printed(melody, 2) == 1
+}
+
+// Two letters in three octaves, so that notes often share a line or a letter.
+type Place = Int where 0 <= it <= 5
+type Sharps = Int where -1 <= it <= 1
+data Entry { place: Place, accidental: Sharps, starts_a_bar: Bool }
+
+// The key has an F♯, or a B♭, or neither.
+test "a note has an accidental just when one of the three rules asks for it" (
+  fifths: Sharps,
+  entries: List<Entry>,
+) {
+  var notes = List<Note>(), bar = 0
+  for entry in entries {
+    if entry.starts_a_bar and entry.place < 2 { bar += 1 }
+    letter = if entry.place % 2 == 0 { Letter.f } else { :b }
+    notes.push(Note {
+      pitch: Pitch(letter, 3 + entry.place / 2, accidental: entry.accidental),
+      beats: 1,
+      bar,
+    })
+  }
+
+  melody = Melody { key: Key { fifths, mode: :major }, beats_per_bar: 4, notes }
+  for i, note in notes {
+    Pitch { step, accidental } = note.pitch
+    in_bar = notes[..i].filter(it => it.bar == note.bar).map(it => it.pitch)
+    in_last_bar = notes[..i].filter(it => it.bar == note.bar - 1).map(it => it.pitch)
+    on_line = in_bar.last_where(it => it.step == step)?.accidental
+    in_any_octave = in_bar.last_where(it => it.letter() == note.pitch.letter())?.accidental
+    remembered = on_line else in_last_bar.last_where(it => it.step == step)?.accidental
+
+    is_wanted = (on_line else melody.key.accidental_at(step)) != accidental
+      or (in_any_octave else accidental) != accidental
+      or (remembered else accidental) != accidental
+    expect printed(melody, i) == if is_wanted { some(accidental) } else { none }
+  }
 }

@@ -107,3 +107,9 @@ test "another octave may need the signature's own sharp, but needs nothing if it
   expect read_staff(tab, "#line-saxophone")
     == "#F5 #C5 | B4 B5 D5 E5 F5 D5 F5 #E5 C5 E5 nE5 nC5 #C6"
 }
+
+test "players of both habits read a bar that has one letter in two octaves" {
+  tab = open_page()
+  move_up(tab, 9, 9)
+  expect played(tab, "#line-saxophone") == "B4 C♯5 D5 E5 | F♯5 D5 F♯5- | E♯5 E6 E♯5- | E5 C5 E5-"
+}
