@@ -38,6 +38,10 @@ Semitone down and Semitone up, in the score, move every note of the reader's tun
 
 Each part rings the same notes in both of the score's views, going by what its player really reads. Under Transposed back its warnings still name the written notes, and so they begin "As written, too low" or "As written, too high". The parts' announcements of a simpler key are hidden there.
 
+## Accidentals
+
+On every staff, a note prints its accidental if the signature or an earlier note on its line or space in that bar would give it another. So it does if the latest earlier note of the same letter in its bar, in any octave, has a different one. It also gets a reminder if the last note on its line or space was in the bar before, and had a different one. Nothing else is printed.
+
 ## A finger in the score
 
 Nobody can tell a swipe from a drag. So in the score a finger drags only the selected note, on any of the five staves. A swipe that starts on another note scrolls the page, and doesn't select, sound, stop or change anything. A tap selects a note and sounds it.
@@ -75,7 +79,7 @@ The proofs cover what the page works out. **What it then shows and plays is only
 - **Semitone steps keep her spelling.** The key that she picked keeps her name for it. Any other gets its simpler name, with flats at six each. From the key that she picked, as many steps down as up, in any order, bring back the same tune and spelling. Remembering which key she picked is only tested.
 - **A hard key gets a simpler one to announce.** If a part would have seven or more sharps or flats, a key is found that sounds the same and has at most six. No other part is respelled or has anything to announce.
 - **Range warnings go by the stated limits.** The notes that are found are just those below an instrument's lowest note or above its highest, each once, in order, and with its place in the tune. The limits themselves are only tested.
-- **A printed note reads as it was meant.** A player gets the right note from the signature and the accidentals since the last bar line, provided that she applies an accidental only to its own line or space, and not to other octaves. The signature's signs are in the usual order. That no needless accidental is printed is only tested.
+- **A printed note reads as it was meant.** A player gets the right note from the signature and the accidentals since the last bar line, whether she applies an accidental only to its own line or space or to every octave in the bar. The signature's signs are in the usual order. That no needless accidental is printed is only tested.
 - **Bar lines and ledger lines are given the right places.** Ledger lines go as far as the note, and no further. If a staff has room for its notes, a bar line falls between two of them just where the bar changes. That the page's staves have that room is only tested.
 - **Note names are given room.** Crowded names are narrowed until there's a gap between each and the next, but never to less than a fair share of the space on one side. A name that has room keeps its width. Measuring the names, and that the gap is 2 pixels, are only tested.
 - **Pitches and keys mean what they do on a piano.** Middle C is MIDI note 60, neighboring letters are a tone apart except at E–F and B–C, and a sharp adds a semitone. Each key's signature gives a major or natural minor scale from its keynote.
@@ -84,7 +88,7 @@ The proofs cover what the page works out. **What it then shows and plays is only
 These are the tests of what the page shows and plays:
 
 - **The sound.** test/listen.py taps the built page's buttons and notes in Chromium, and records what reaches the output. From the samples alone it takes down each beat's pitches, to within 10 cents, and whether they're struck or held. It hears the piano and the four players alone, the oboe, the trumpet, the piccolo and the tenor against the piano, a unison, a chord, a wrong part, semitone steps, and a tune that's stopped or replaced, and checks that none clips. It also checks that each control is heard even if it's the first that a finger touches. The recording is made offline, so it says nothing of a real device's delays, or of whether a horn sounds like a horn.
-- **The staves.** site/src/sight_reading.tests plays a staff from where Chromium has put its lines, ledger lines, bar lines, signs and heads, at a desktop's width or a phone's. It knows a shape by its label, so it wouldn't notice a badly drawn sharp or a wrong color.
+- **The staves.** site/src/sight_reading.tests plays a staff from where Chromium has put its lines, ledger lines, bar lines, signs and heads, at a desktop's width or a phone's, and by both habits of reading an accidental. It knows a shape by its label, so it wouldn't notice a badly drawn sharp or a wrong color.
 - **The chapters together.** site/src/every_staff.tests reshapes a tune and reads every staff that shows it. It works out afresh what each should show, play, ring, name in a warning and announce, in both of the score's views. It does that for four chosen tunes, and with `--browser` for generated ones. It also checks the last chapter's answer and lists for all 144 pairs of choices, on one tune.
 - **The semitone buttons.** site/src/semitones.tests reads back the keys and the notes after each kind of press, goes there and back from all six keys whose names the buttons wouldn't choose, and checks undo, the limits and that the labels fit a phone.
 - **The score stays still.** The staff or the control that the reader is using stays within 2 pixels of where it is in the window, and her own scrolling is never undone. site/src/holding_still.tests moves notes on all five staves. test/hold_still.py uses the built page's notes and controls at a phone's width and a desktop's, with scroll anchoring on and off, and measures them in every frame. test/keep_her_scrolling.py presses the controls while they're stuck to the window, after coming from their top, their foot or a staff, and checks that the staves stay still too.

@@ -1,5 +1,5 @@
-// Which sharps, flats and naturals get printed. A part is only right if a player who follows the
-// usual rules of reading takes each note for the one that was meant.
+// Which sharps, flats and naturals get printed. A part is only right if a player who follows
+// either habit of reading takes each note for the one that was meant.
 import ../music/key { Key }
 import ../music/melody { Melody }
 import ../music/pitch
@@ -24,13 +24,24 @@ pub fn signature(key: Key) -> List<Sign> {
 // The accidental to print before a note, if it needs one. Zero is a natural.
 pub fn printed(melody: Melody, position: Size) -> Int? {
   note = melody.notes[position]
-  is_needed = note.pitch.accidental != in_force(melody, note.pitch.step, note.bar, position)
+  is_needed = Habit.all.any(
+    habit => note.pitch.accidental != in_force(melody, habit, note.pitch.step, note.bar, position)
+  )
   if is_needed or needs_reminder(melody, position) { note.pitch.accidental } else { none }
 }
 
-// What a bare note on this line would be, after the first `count` notes.
-fn in_force(melody: Melody, step: Int, bar: Int, count: Size) -> Int {
-  latest = melody.notes[..count].last_where(it => it.pitch.step == step or it.bar != bar)
+fn Habit.carries(self, from: Int, to: Int) -> Bool {
+  match self {
+    :own_line => from == to
+    :every_octave => pitch.letter_at(from) == pitch.letter_at(to)
+  }
+}
+
+// What a player with this habit would take a bare note on this line for, after the first `count`
+// notes.
+fn in_force(melody: Melody, habit: Habit, step: Int, bar: Int, count: Size) -> Int {
+  latest =
+    melody.notes[..count].last_where(it => habit.carries(it.pitch.step, step) or it.bar != bar)
   if latest is some(note) and note.bar == bar { return note.pitch.accidental }
   melody.key.accidental_at(step)
 }
@@ -95,14 +106,14 @@ spec fn can_be_printed(melody: Melody) -> Bool {
   }
 }
 
-proof fn reader_keeps_up(melody: Melody, step: Int, position: Size) {
+proof fn reader_keeps_up(melody: Melody, habit: Habit, step: Int, position: Size) {
   require position < melody.notes.size
   require can_be_printed(melody) and melody.key.accidental_at(step) returns _
-  claim as_read(melody, :own_line, step, position)
-    == in_force(melody, step, melody.notes[position].bar, position + 1)
+  claim as_read(melody, habit, step, position)
+    == in_force(melody, habit, step, melody.notes[position].bar, position + 1)
 
   signature_shows_the_key(melody.key, step)
-  if position > 0 { reader_keeps_up(melody, step, position - 1) }
+  if position > 0 { reader_keeps_up(melody, habit, step, position - 1) }
 }
 
 pub proof fn reads_as_meant(melody: Melody, habit: Habit, position: Size) {
@@ -111,5 +122,5 @@ pub proof fn reads_as_meant(melody: Melody, habit: Habit, position: Size) {
   spec note = melody.notes[position]
   claim as_read(melody, habit, note.pitch.step, position) == note.pitch.accidental
 
-  reader_keeps_up(melody, note.pitch.step, position)
+  reader_keeps_up(melody, habit, note.pitch.step, position)
 }

@@ -31,7 +31,7 @@ test "the signature covers every octave, and a natural cancels it" {
   expect signs(1, "F#4 F#5 F5") == ". . 0"
 }
 
-test "an accidental lasts to the end of its bar, on its own line only" {
+test "an accidental lasts to the end of its bar, and another octave gets its own" {
   expect signs(0, "G#4 G#4 G#5 G4 | G#4 | G#4") == "1 . 1 0 1 1"
 }
 
