@@ -112,6 +112,16 @@ def press_at_the_foot_of_the_score(reader):
     expect_equal(reader.pitch("#concert-0"), "D4")
 
 
+def press_what_the_window_cuts_off(reader):
+    """Only a sliver of each thing shows, and a browser may want to bring the rest into view."""
+    for target in [RESPELLING]:
+        for side, edge, y in ("bottom", 8, 4), ("top", reader.size[1] - 8, reader.size[1] - 4):
+            reader.ask("bringEdgeTo", target, side, edge)
+            reader.watch(target)
+            reader.click_at(reader.ask("middle", target)[0], y)
+            reader.expect_still(f"when its {side} edge was pressed")
+
+
 def undo_with_nothing_focused(reader):
     # A button loses the focus when its press disables it, and some browsers never give it any.
     reader.scroll_to("Octave down")
@@ -188,6 +198,7 @@ CASES = [
     undo_and_redo_by_button,
     scroll_after_a_press,
     press_at_the_foot_of_the_score,
+    press_what_the_window_cuts_off,
     undo_with_nothing_focused,
     undo_from_another_chapter,
     change_the_octave_above_the_tallest_staves,

@@ -16,6 +16,12 @@ HELPERS = """
     return [x + width / 2, y + height / 2]
   }
 
+  // Something that sticks to the window takes several goes.
+  const bringEdgeTo = async (target, side, y) => {
+    for (let i = 0; i < 100 && Math.abs(box(target)[side] - y) > 1; i++) scrollBy(0, box(target)[side] - y)
+    await frames(2)
+  }
+
   // Waits for the page to get there, which on a busy machine can be well after the wheel turns.
   const scrolledTo = async y => { for (let i = 0; i < 300 && scrollY != y; i++) await frames(1) }
 
@@ -65,8 +71,11 @@ class Reader:
         self.page.call("Input.dispatchMouseEvent", type=kind, x=x, y=y, **more)
 
     def click(self, target):
+        self.click_at(*self.ask("middle", target))
+
+    def click_at(self, x, y):
         for kind in "mousePressed", "mouseReleased":
-            self.mouse(kind, *self.ask("middle", target), button="left", clickCount=1)
+            self.mouse(kind, x, y, button="left", clickCount=1)
 
     def press(self, keys):
         modifiers = 2 * ("Ctrl+" in keys) + 8 * ("Shift+" in keys)
