@@ -114,7 +114,8 @@ def press_at_the_foot_of_the_score(reader):
 
 def press_what_the_window_cuts_off(reader):
     """Only a sliver of each thing shows, and a browser may want to bring the rest into view."""
-    for target in [RESPELLING]:
+    reader.ask("choose", "Start from", "Für Elise")  # Undo is then enabled too.
+    for target in reader.ask("enabledIn", "#score :is(.controls, #line-horn)"):
         for side, edge, y in ("bottom", 8, 4), ("top", reader.size[1] - 8, reader.size[1] - 4):
             reader.ask("bringEdgeTo", target, side, edge)
             reader.watch(target)
