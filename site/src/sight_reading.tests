@@ -139,7 +139,8 @@ pub fn sight_read(tab: BrowserTab, within: Str) -> List<ReadNote> {
       else signature.filter(sign => sign.step % 7 == step % 7).sum(sign => sign.semitones)
 
     // Some players carry an accidental through every octave of its bar, and must get the same note.
-    if own.is_empty() and notes.last_where(it => it.step % 7 == step % 7 and it.bar == bar) is some(last) {
+    if own.is_empty()
+        and notes.last_where(it => it.step % 7 == step % 7 and it.bar == bar) is some(last) {
       expect last.accidental == in_force
     }
 

@@ -1,4 +1,5 @@
 // The fifth chapter: the whole score, in any key.
+import browser
 import icons { Icon }
 import ../engraving/layout
 import ../engraving/staff { Staff }
@@ -96,15 +97,7 @@ view Controls() {
         "Transposed back"
       </button>
     </div>
-    <label>
-      <input
-        type="checkbox"
-        role="switch"
-        checked={draft.spelling == :simpler}
-        on.change={draft.set_spelling(if checked { :simpler } else { :strict })}
-      />
-      "Respell a part if it has a simpler key"
-    </label>
+    <RespellingSwitch/>
     <PlayButton
       cue={:score}
       stands={quartet.map(player => draft.stand_for(:wind(player)))}
@@ -112,6 +105,25 @@ view Controls() {
       class="primary"
     />
   </Steady>
+}
+
+// A click on the words would focus the switch anyway, but would also scroll it into view.
+view RespellingSwitch() {
+  <div
+    role="presentation"
+    on.click={document.element("input#respelling").focus(prevent_scroll: true)}
+  >
+    <label>
+      <input
+        id="respelling"
+        type="checkbox"
+        role="switch"
+        checked={draft.spelling == :simpler}
+        on.change={draft.set_spelling(if checked { :simpler } else { :strict })}
+      />
+      "Respell a part if it has a simpler key"
+    </label>
+  </div>
 }
 
 view SemitoneButton(by: Direction, children: view()) {
