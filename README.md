@@ -91,7 +91,7 @@ These are the tests of what the page shows and plays:
 - **The staves.** site/src/sight_reading.tests plays a staff from where Chromium has put its lines, ledger lines, bar lines, signs and heads, at a desktop's width or a phone's, and by both habits of reading an accidental. It knows a shape by its label, so it wouldn't notice a badly drawn sharp or a wrong color.
 - **The chapters together.** site/src/every_staff.tests reshapes a tune and reads every staff that shows it. It works out afresh what each should show, play, ring, name in a warning and announce, in both of the score's views. It does that for four chosen tunes, and with `--browser` for generated ones. It also checks the last chapter's answer and lists for all 144 pairs of choices, on one tune.
 - **The semitone buttons.** site/src/semitones.tests reads back the keys and the notes after each kind of press, goes there and back from all six keys whose names the buttons wouldn't choose, and checks undo, the limits and that the labels fit a phone.
-- **The score stays still.** The staff or the control that the reader is using stays within 2 pixels of where it is in the window, and her own scrolling is never undone. site/src/holding_still.tests moves notes on all five staves. test/hold_still.py uses the built page's notes and controls at a phone's width and a desktop's, with scroll anchoring on and off, and measures them in every frame. test/keep_her_scrolling.py presses the controls while they're stuck to the window, after coming from their top, their foot or a staff, and checks that the staves stay still too.
+- **The score stays still.** The staff or the control that the reader is using stays within 2 pixels of where it is in the window, and her own scrolling is never undone. site/src/holding_still.tests moves notes on all five staves. test/hold_still.py uses the built page's notes and controls at a phone's width and a desktop's, with scroll anchoring on and off, and measures them in every frame, even where the window cuts them off. test/keep_her_scrolling.py presses the controls while they're stuck to the window, after coming from their top, their foot or a staff, and checks that the staves stay still too.
 - **Swipes and taps.** site/src/swiping.tests swipes from every note of the score but the selected one, taps and drags on each staff, and adds a second finger. The touch screen is emulated, and no real phone or pen has been tried.
 - **The names.** site/src/legible_names.tests measures every staff's names in every song, with all the notes raised or lowered, at widths from 360 to 1280 pixels. It sees only the fonts that its browser has.
 - **Small windows.** test/fit_the_window.py measures the built page, its buttons and its figures' words at widths from 320 to 1500 pixels, with default fonts of 16, 18 and 20, a touch screen and a mouse. It too sees only its browser's fonts.
@@ -115,6 +115,7 @@ These are the tests of what the page shows and plays:
 - The piccolo, and all the clarinets and saxophones, share their family's sound, picture and color.
 - A reload starts afresh, with the essay's tune.
 - The reader changes pitches and not rhythms, from an octave below the keynote to two above it.
+- A touch in the score is a tap if it's lifted within 15 pixels of where it landed, and the page hasn't begun to scroll. A second finger's tap ends the first one's drag.
 - On a phone, a browser allows no sound until a finger has been lifted. So the first note that she touches sounds when she lets go.
 
 ## Stet's parts
