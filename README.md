@@ -46,7 +46,9 @@ On every staff, a note prints its accidental if the signature or an earlier note
 
 Nobody can tell a swipe from a drag. So in the score a finger drags only the selected note, on any of the five staves. A swipe that starts on another note scrolls the page, and doesn't select, sound, stop or change anything. A tap selects a note and sounds it.
 
-**The rule's limit** is that a swipe which starts on the selected note still drags it, and doesn't scroll. One note is always selected, which at first is note 1. A mouse or a pen picks up any note at once, and so does a finger on the second chapter's staff.
+**The rule's limit** is that a swipe which starts on the selected note still drags it, and doesn't scroll. So does a tap on it that slips. One note is always selected, which at first is note 1.
+
+A mouse picks up any note at once, and so does a finger on the second chapter's staff. A pen does too, but on a screen that scrolls for a pen, it can drag only a note that was already selected.
 
 The score's controls have an Undo and a Redo, which share the second chapter's history and are disabled when its buttons are.
 
