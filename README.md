@@ -15,7 +15,7 @@ To work on it, with Node 22.15 or later, Chromium, and Python 3.10 or later:
 
     stet run --watch       # serves it at http://127.0.0.1:8080
     stet test --scripts    # runs the tests, and listens to and watches the built page
-    stet test --browser    # also tries 200 made-up tunes, which takes about 40 minutes
+    stet test --browser    # also tries 200 made-up tunes, which takes about 50 minutes
     stet prove             # proves the claims
     stet release           # writes the site to site/dist
 

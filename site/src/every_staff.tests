@@ -371,7 +371,7 @@ test "every player gets the right answer about every part, for a tune that only 
   }
 }
 
-// Its 200 runs take about 40 minutes in all, so it waits for `stet test --browser`.
+// Its 200 runs take about 50 minutes in all, so it waits for `stet test --browser`.
 test "any tune, guess and rehearsal" (visit: Visit) {
   browser_only()
   set_time_limit(120s)
