@@ -32,7 +32,7 @@ Semitone down and Semitone up, in the score, move every note of the reader's tun
 
 - **The steps carry on** between B and C, into the next octave. The keynote stays from C3 to B5 by sound, and a button that would take it further is disabled.
 - **A new key with two names** gets the one with fewer sharps or flats, and the flats at six each.
-- **The key that she picked isn't new.** The brief says that transposing there and back restores the spelling. So if she picks F♯ major on the spiral, up and then down gives F♯ major again, and not G♭ major. That name is kept in every octave, and through changes to her notes, until she moves to another key on the spiral or starts from a song.
+- **The key that she picked isn't new.** The brief says that transposing there and back restores the spelling. So if she picks F♯ major on the spiral, up and then down gives F♯ major again, and not G♭ major. That name is kept in every octave, and through changes to her notes, until she moves to another key on the spiral or starts from a song. Pressing the current key isn't a pick.
 
 ## Transposed back
 
@@ -54,7 +54,7 @@ The score's controls have an Undo and a Redo, which share the second chapter's h
 
 ## Small windows
 
-The page never scrolls sideways from 320 pixels up with the usual font, or from 360 up with a default font of up to 20 pixels. At those sizes each button shows its whole label, on two lines if need be, and stays inside its figure's margins.
+The page never scrolls sideways from 320 pixels up with the usual font, or from 360 up with a default font of up to 20 pixels. At those sizes each button shows its whole label, on two lines if need be, and stays inside its figure's margins. A stand may shorten its part's name. In a window under about 625 pixels high, she scrolls further to reach Hear all four parts.
 
 ## Whether a part will do
 
@@ -115,7 +115,7 @@ These are the tests of what the page shows and plays:
 - Changing a choice there stops only that figure's sound. A staff has the color of the instrument that it was written for.
 - The table heads each row with the name that's printed on the part, so it no longer has a Look for column. On a phone a row is a name and a line of facts, under headings that stick to the top of the window.
 - The piccolo, and all the clarinets and saxophones, share their family's sound, picture and color.
-- A reload starts afresh, with the essay's tune.
+- A reload starts afresh, with the essay's tune, and so does Back to a page that the browser hasn't kept.
 - The reader changes pitches and not rhythms, from an octave below the keynote to two above it.
 - A touch in the score is a tap if it's lifted within 15 pixels of where it landed, and the page hasn't begun to scroll. A second finger's tap ends the first one's drag.
 - On a phone, a browser allows no sound until a finger has been lifted. So the first note that she touches sounds when she lets go.
