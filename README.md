@@ -90,14 +90,14 @@ The proofs cover what the page works out. **What it then shows and plays is only
 These are the tests of what the page shows and plays:
 
 - **The sound.** test/listen.py taps the built page's buttons and notes in Chromium, and records what reaches the output. From the samples alone it takes down each beat's pitches, to within 10 cents, and whether they're struck or held. It hears the piano and the four players alone, the oboe, the trumpet, the piccolo and the tenor against the piano, a unison, a chord, a wrong part, semitone steps, and a tune that's stopped or replaced, and checks that none clips. It also checks that each control is heard even if it's the first that a finger touches. The recording is made offline, so it says nothing of a real device's delays, or of whether a horn sounds like a horn.
-- **The staves.** site/src/sight_reading.tests plays a staff from where Chromium has put its lines, ledger lines, bar lines, signs and heads, at a desktop's width or a phone's, and by both habits of reading an accidental. It knows a shape by its label, so it wouldn't notice a badly drawn sharp or a wrong color.
+- **The staves.** site/src/helpers/notes_from_layout.tests plays a staff from where Chromium has put its lines, ledger lines, bar lines, signs and heads, at a desktop's width or a phone's, and by both habits of reading an accidental. It knows a shape by its label, so it wouldn't notice a badly drawn sharp or a wrong color.
 - **The chapters together.** site/src/every_staff.tests reshapes a tune and reads every staff that shows it. It works out afresh what each should show, play, ring, name in a warning and announce, in both of the score's views. It does that for four chosen tunes, and with `--browser` for generated ones. It also checks the last chapter's answer and lists for all 144 pairs of choices, on one tune.
 - **The semitone buttons.** site/src/semitones.tests reads back the keys and the notes after each kind of press, goes there and back from all six keys whose names the buttons wouldn't choose, and checks undo, the limits and that the labels fit a phone.
 - **The score stays still.** The staff or the control that the reader is using stays within 2 pixels of where it is in the window, and her own scrolling is never undone. site/src/holding_still.tests moves notes on all five staves. test/hold_still.py uses the built page's notes and controls at a phone's width and a desktop's, with scroll anchoring on and off, and measures them in every frame, even where the window cuts them off. test/keep_her_scrolling.py presses the controls while they're stuck to the window, after coming from their top, their foot or a staff, and checks that the staves stay still too.
 - **Swipes and taps.** site/src/swiping.tests swipes from every note of the score but the selected one, taps and drags on each staff, and adds a second finger. The touch screen is emulated, and no real phone or pen has been tried.
 - **The names.** site/src/legible_names.tests measures every staff's names in every song, with all the notes raised or lowered, at widths from 360 to 1280 pixels. It sees only the fonts that its browser has.
 - **Small windows.** test/fit_the_window.py measures the built page, its buttons and its figures' words at widths from 320 to 1500 pixels, with default fonts of 16, 18 and 20, a touch screen and a mouse. It too sees only its browser's fonts.
-- **The last chapter on a phone.** site/src/in_view.tests checks that the highest and the lowest part that a reader can make stay in view in a window 360 pixels wide, and that the choices have room. site/src/essay/buying_guide.tests checks the table's facts and its height.
+- **The last chapter on a phone.** site/src/last_chapter_in_view.tests checks that the highest and the lowest part that a reader can make stay in view in a window 360 pixels wide, and that the choices have room. site/src/essay/buying_guide.tests checks the table's facts and its height.
 - **The rest,** against answers that were worked out by hand: the wording, dragging, touch, keys, undo, guessing, that the buttons which step a note or a guess stay still, and which tones each button asks for.
 
 ## Decisions where the brief was silent

@@ -5,7 +5,7 @@ import ./essay/guess { Slide }
 import ./essay/wording { listed }
 import ./music/instrument { Instrument, quartet }
 import ./music/songbook { Song }
-import ./sight_reading { ReadNote, sight_read }
+import ./helpers/notes_from_layout { ReadNote, sight_read }
 import ./sound/listening { QuietSpeaker, last_heard }
 import ./sound/synthesizer { Speaker }
 

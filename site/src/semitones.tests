@@ -1,7 +1,7 @@
 // The score's two semitone buttons, and the chapters that follow them.
 import test_tabs { BrowserTab, css, open_blank_tab, open_tab }
 import ./music/instrument { quartet }
-import ./sight_reading { sight_read }
+import ./helpers/notes_from_layout { sight_read }
 import ./sound/listening { QuietSpeaker, last_heard }
 import ./sound/synthesizer { Speaker }
 import ./undoing { undo_in }

@@ -1,6 +1,6 @@
 import test_tabs { BrowserTab, css, open_tab, wait }
-import ../reading { read_staff }
-import ../sight_reading { sight_read, written_out }
+import ../helpers/signs_from_markup { read_staff }
+import ../helpers/notes_from_layout { sight_read, written_out }
 import ../sound/listening { QuietSpeaker, last_heard }
 import ../sound/synthesizer { Speaker }
 import ../undoing { redo_in, undo_in }

@@ -1,6 +1,6 @@
 import test_tabs { BrowserTab, css, open_tab, wait }
 import ../music/instrument { Instrument, quartet }
-import ../reading { read_staff }
+import ../helpers/signs_from_markup { read_staff }
 import ../sound/listening { QuietSpeaker, last_heard }
 import ../sound/synthesizer { Speaker }
 

@@ -1,5 +1,6 @@
 // Plays a drawn staff as a musician would, from where the browser has put each shape. It goes by
 // the five lines, the ledger lines, the bar lines and the signs, and calls none of the page's code.
+// For just the signs that are printed, see signs_from_markup.tests.
 import test_tabs { BoundingBox, BrowserTab, css }
 
 // `step` counts lines and spaces up from C0, and `bar` counts the bar lines before the note.

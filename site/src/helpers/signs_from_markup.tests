@@ -1,4 +1,5 @@
-// Reads a drawn staff as a musician would, from the heights of its heads and signs alone.
+// Says which signs a staff prints, and on which lines and spaces, from the heights in its markup.
+// It needs no layout. For the notes that a player would make of them, see notes_from_layout.tests.
 import test_tabs { BrowserTab, css }
 
 fn attribute_of(tab: BrowserTab, selector: Str, name: Str) -> Text {

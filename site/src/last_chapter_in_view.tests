@@ -1,7 +1,7 @@
 // The last chapter's staves can be far higher or lower than any other, and still have to fit.
 import test_tabs { BoundingBox, BrowserTab, css, open_tab }
 import ./legible_names { expect_legible }
-import ./sight_reading { sight_read }
+import ./helpers/notes_from_layout { sight_read }
 import ./sound/listening { QuietSpeaker }
 import ./sound/synthesizer { Speaker }
 
