@@ -1,4 +1,5 @@
 import test_tabs { BrowserTab, css, open_tab, wait }
+import ./helpers/page { respelling_switch }
 import ./music/instrument { quartet }
 
 with test_tabs
@@ -18,7 +19,7 @@ test "nothing spills off a phone, even in the longest key and the highest octave
   tab.resize(each(340, 700), 800)
   tab.click("A♯ minor")
   tab.click("Octave up")
-  tab.click("Respell a part if it has a simpler key")
+  tab.click(respelling_switch)
   expect not tab.overflows_horizontally(css("html"))
 }
 

@@ -3,6 +3,7 @@
 import test_tabs { BrowserTab, browser_only, css, open_tab }
 import ./essay/guess { Slide }
 import ./essay/wording { listed }
+import ./helpers/page { respelling_switch }
 import ./music/instrument { Instrument, quartet }
 import ./music/songbook { Song }
 import ./helpers/notes_from_layout { ReadNote, sight_read }
@@ -68,7 +69,7 @@ fn carry_out(visit: Visit) -> BrowserTab {
     tab.click(css("#editor .segmented button:nth-child({change.inflection + 2})"))
   }
 
-  if visit.is_strict { tab.click("Respell a part if it has a simpler key") }
+  if visit.is_strict { tab.click(respelling_switch) }
   tab.click(css("#guess [role=tab]", text: visit.player.family.title))
   times(visit.guess, () => tab.press_in("Your guess", if visit.guess < 0 { "down" } else { "up" }))
   tab.type("The part on the {visit.player.name}’s stand", "{visit.owner.family.title} part")

@@ -1,5 +1,6 @@
 // The staff that the reader is working on in the score stays where it is in the window.
 import test_tabs { BrowserTab, css, open_tab }
+import ./helpers/page { pitch_of, score_note, warnings_in }
 import ./sound/listening { QuietSpeaker }
 import ./sound/synthesizer { Speaker }
 
@@ -29,10 +30,6 @@ fn carry_to(tab: BrowserTab, line: Str, steps: Int) {
   tab.point_at(css("#line-{line} .staff"), 300.0, -5.0 * F64(steps))
 }
 
-fn pitch_of(tab: BrowserTab, note: Str) -> Text? { tab.attribute(note, "aria-valuetext") }
-
-fn warnings(tab: BrowserTab) -> List<Text> { tab.texts(css("#score .range-warning")) }
-
 test "a note that's dragged out of range can be picked up again where it was left" {
   note = "Alto Saxophone in E♭, note 5"
   tab = open_at(note)
@@ -44,7 +41,7 @@ test "a note that's dragged out of range can be picked up again where it was lef
   tab.point_at(note, handle.width / 2.0, handle.height / 2.0 - 10.0 * step)
   tab.pointer_up()
   expect_still(tab, "saxophone", before)
-  expect warnings(tab) == [
+  expect warnings_in(tab, "#score") == [
     "Too high for the horn: A6 (note 5). Its highest written note is C6.",
     "Too high for the saxophone: B6 (note 5). Its highest written note is F6.",
   ]
@@ -52,7 +49,7 @@ test "a note that's dragged out of range can be picked up again where it was lef
   tab.pointer_down()
   carry_to(tab, "saxophone", 0)
   tab.pointer_up()
-  expect pitch_of(tab, note) == "F♯5" and warnings(tab).is_empty()
+  expect pitch_of(tab, note) == "F♯5" and warnings_in(tab, "#score").is_empty()
   expect_still(tab, "saxophone", before)
 }
 
@@ -64,11 +61,12 @@ test "the arrow keys and Ctrl+Z leave the horn's staff where it is" {
   tab.click(note)
   for _ in 0..2 { tab.press("down") }
   expect pitch_of(tab, note) == "F4"
-  expect warnings(tab) == ["Too low for the flute: B♭3 (note 1). Its lowest written note is C4."]
+  expect warnings_in(tab, "#score")
+    == ["Too low for the flute: B♭3 (note 1). Its lowest written note is C4."]
   expect_still(tab, "horn", before)
 
   tab.press("ctrl+z")
-  expect pitch_of(tab, note) == "G4" and warnings(tab).is_empty()
+  expect pitch_of(tab, note) == "G4" and warnings_in(tab, "#score").is_empty()
   expect_still(tab, "horn", before)
 }
 
@@ -83,7 +81,7 @@ test "any staff stays still, however far its note goes and however the drag ends
     ("horn", 12, :arrow_key),
     ("saxophone", -14, :let_go),
   )
-  note = css("#line-{line} .handle[aria-label$='note 2']")
+  note = score_note(line, 2)
   tab = open_at(note)
   before = lines_of(tab, line)
   first_pitch = pitch_of(tab, note)
@@ -123,10 +121,10 @@ test "a staff stays still under a finger, and when what the finger did is undone
   tab.finger_down(note, 8.0, 12.0)
   tab.finger_move(note, 8.0, 70.0)
   tab.finger_up()
-  expect not warnings(tab).is_empty()
+  expect not warnings_in(tab, "#score").is_empty()
   expect_still(tab, "horn", before)
 
   tab.press("ctrl+z")
-  expect warnings(tab).is_empty()
+  expect warnings_in(tab, "#score").is_empty()
   expect_still(tab, "horn", before)
 }

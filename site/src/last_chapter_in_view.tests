@@ -1,7 +1,7 @@
 // The last chapter's staves can be far higher or lower than any other, and still have to fit.
 import test_tabs { BoundingBox, BrowserTab, css, open_tab }
-import ./legible_names { expect_legible }
-import ./helpers/notes_from_layout { sight_read }
+import ./helpers/legibility { expect_legible }
+import ./helpers/notes_from_layout { pitches_read }
 import ./sound/listening { QuietSpeaker }
 import ./sound/synthesizer { Speaker }
 
@@ -9,8 +9,8 @@ with test_tabs, Speaker = QuietSpeaker {}
 
 const lines: List<Text> = ["#part-in-hand", "#part-needed"]
 
-// These two have the lowest part and the highest.
-fn open_on_a_phone() -> BrowserTab {
+// Opens the page on a phone, with the two choices that have the lowest part and the highest.
+fn open_with_extreme_parts() -> BrowserTab {
   tab = open_tab("/")
   tab.resize(360, 800)
   tab.type("I play", "Piccolo")
@@ -40,10 +40,6 @@ fn expect_in_view(tab: BrowserTab) {
   expect not tab.overflows_horizontally(css("html, #part-check, #part-check :is(div, dl, dd, p)"))
 }
 
-fn notes_of(tab: BrowserTab, line: Str) -> List<Text> {
-  sight_read(tab, line).map(note => note.full_name())
-}
-
 fn press_and_expect_still(tab: BrowserTab, button: Str) {
   tab.hover(button)
   before = tab.bounding_box(button).y
@@ -53,13 +49,13 @@ fn press_and_expect_still(tab: BrowserTab, button: Str) {
 
 test "every note stays in view on a phone as the octave changes, and the button stays still" {
   set_time_limit(120s)
-  tab = open_on_a_phone()
+  tab = open_with_extreme_parts()
   press_and_expect_still(tab, "Octave up")
-  expect notes_of(tab, "#part-in-hand")[..5] == ["B6", "C♯7", "D7", "E7", "F♯7"]
+  expect pitches_read(tab, "#part-in-hand").starts_with("B6 C♯7 D7 E7 F♯7 ")
   expect_in_view(tab)
 
   for _ in 0..2 { press_and_expect_still(tab, "Octave down") }
-  expect notes_of(tab, "#part-needed")[0] == "D2"
+  expect pitches_read(tab, "#part-needed").starts_with("D2 ")
   expect_in_view(tab)
 }
 
@@ -69,17 +65,17 @@ test "the highest and the lowest note that the reader can make are in view" {
     ("B minor", "Octave up", "up", "B♯", "#part-in-hand", "G♯♯9"),
     ("C minor", "Octave down", "down", "C♭", "#part-needed", "C♭1"),
   )
-  tab = open_on_a_phone()
+  tab = open_with_extreme_parts()
   tab.click(key)
   tab.click(octave)
   for _ in 0..14 { tab.press_in("Your tune, note 1", arrow) }
   tab.click(sign)
-  expect notes_of(tab, line)[0] == name
+  expect pitches_read(tab, line).starts_with("{name} ")
   expect_in_view(tab)
 }
 
 test "each choice has room for the longest name, even just before the two are stacked" {
-  tab = open_on_a_phone()
+  tab = open_with_extreme_parts()
   for width in [360, 640, 680, 720, 725, 1280] {
     tab.resize(width, 800)
 

@@ -1,5 +1,7 @@
-// Measures the names below every staff on the page, as the browser has drawn them.
-import test_tabs { BoundingBox, BrowserTab, css, open_tab, wait }
+// No note's name touches the next, on any staff, however crowded it is.
+import test_tabs { BrowserTab, css, open_tab, wait }
+import ./helpers/legibility { expect_legible }
+import ./helpers/page { respelling_switch }
 import ./music/songbook { Song }
 import ./sound/listening { QuietSpeaker }
 import ./sound/synthesizer { Speaker }
@@ -11,7 +13,7 @@ fn open_in_a_sharp_minor(width: Int) -> BrowserTab {
   tab.set_reduced_motion(true)
   tab.resize(width, 800)
   tab.click("A♯ minor")
-  tab.click("Respell a part if it has a simpler key")
+  tab.click(respelling_switch)
   tab
 }
 
@@ -20,22 +22,6 @@ type Sign = lowered | plain | raised
 fn inflect(tab: BrowserTab, position: Int, sign: Sign) {
   tab.press_in(css("#tune-{position}"), "enter")
   tab.click(css("#editor .segmented button:nth-child({Int(sign) + 1})"))
-}
-
-fn middle(box: BoundingBox) -> F64 { box.x + box.width / 2.0 }
-
-// Each name stands under its own note, and at least 2 pixels clear of the next one.
-pub fn expect_legible(tab: BrowserTab) {
-  names = tab.bounding_boxes(css(".staff .name"))
-  notes = tab.bounding_boxes(css(".staff .halo"))
-  for i, name in names {
-    expect (middle(name) - middle(notes[i])).abs() < notes[i].width / 4.0
-
-    // A name that's further left than the last is the first of another staff.
-    if i > 0 and middle(notes[i - 1]) < middle(notes[i]) {
-      expect name.x - (names[i - 1].x + names[i - 1].width) >= 2.0
-    }
-  }
 }
 
 test "three raised notes in the sharpest key have names that don't touch on a phone" {

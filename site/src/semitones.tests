@@ -1,10 +1,10 @@
 // The score's two semitone buttons, and the chapters that follow them.
 import test_tabs { BrowserTab, css, open_blank_tab, open_tab }
+import ./helpers/notes_from_layout { pitches_read }
+import ./helpers/page { keys_in, pitch_of, score_note, undo_in, warnings_in }
 import ./music/instrument { quartet }
-import ./helpers/notes_from_layout { sight_read }
 import ./sound/listening { QuietSpeaker, last_heard }
 import ./sound/synthesizer { Speaker }
-import ./undoing { undo_in }
 
 with test_tabs, Speaker = QuietSpeaker {}
 
@@ -16,14 +16,7 @@ fn chosen_key(tab: BrowserTab) -> Text {
   tab.attribute(css(".spiral [aria-pressed=true]"), "aria-label") else panic("no key is chosen")
 }
 
-fn notes_in(tab: BrowserTab, within: Str = "#line-concert") -> Text {
-  sight_read(tab, within).map(note => note.full_name()).join(" ")
-}
-
-fn first_note(tab: BrowserTab, line: Str = "concert") -> Text {
-  tab.attribute(css("#line-{line} .handle:nth-of-type(1)"), "aria-valuetext")
-    else panic("{line} has no notes")
-}
+fn first_note(tab: BrowserTab) -> Text { pitch_of(tab, score_note("concert", 1)) }
 
 // The key that's chosen after each press.
 fn press(tab: BrowserTab, button: Str, times: Int = 1) -> List<Text> {
@@ -36,15 +29,14 @@ fn press(tab: BrowserTab, button: Str, times: Int = 1) -> List<Text> {
   keys
 }
 
-fn warnings(tab: BrowserTab) -> List<Text> { tab.texts(css("#score .range-warning")) }
-
 test "a semitone up takes the parts with it, and another stops the sound" {
   tab = open_tab("/")
   expect press(tab, up) == ["E♭ minor"] and tab.has_text(css(".hub"), "6 flats")
-  expect notes_in(tab) == "E♭4 F4 G♭4 A♭4 B♭4 G♭4 B♭4 A4 F4 A4 A♭4 F♭4 A♭4"
-  expect tab.texts(css("#score .key-name"))[2..]
+  expect pitches_read(tab, "#line-concert") == "E♭4 F4 G♭4 A♭4 B♭4 G♭4 B♭4 A4 F4 A4 A♭4 F♭4 A♭4"
+  expect keys_in(tab, "#score")[2..]
     == ["F minor, 4 flats", "B♭ minor, 5 flats", "C minor, 3 flats"]
-  expect quartet.map(player => first_note(tab, player.name)) == ["E♭4", "F4", "B♭4", "C5"]
+  expect quartet.map(player => pitch_of(tab, score_note(player.name, 1)))
+    == ["E♭4", "F4", "B♭4", "C5"]
 
   tab.click("Hear all four parts")
   for player in quartet { expect last_heard(:wind(player))[0] == 63 }
@@ -58,11 +50,13 @@ test "a semitone up takes the parts with it, and another stops the sound" {
 test "the steps carry on below C, and each is one step to undo" {
   tab = open_tab("/")
   expect press(tab, down, times: 3) == ["C♯ minor", "C minor", "B minor"]
-  expect notes_in(tab) == "B3 C♯4 D4 E4 F♯4 D4 F♯4 E♯4 C♯4 E♯4 E4 C4 E4"
-  expect warnings(tab) == ["Too low for the flute: B3 (note 1). Its lowest written note is C4."]
+  expect pitches_read(tab, "#line-concert") == "B3 C♯4 D4 E4 F♯4 D4 F♯4 E♯4 C♯4 E♯4 E4 C4 E4"
+  expect warnings_in(tab, "#score")
+    == ["Too low for the flute: B3 (note 1). Its lowest written note is C4."]
 
   tab.press("ctrl+z")
-  expect (chosen_key(tab), first_note(tab)) == ("C minor", "C4") and warnings(tab).is_empty()
+  expect (chosen_key(tab), first_note(tab)) == ("C minor", "C4")
+    and warnings_in(tab, "#score").is_empty()
 }
 
 test "twelve semitones up are the same as an octave up" {
@@ -84,7 +78,7 @@ test "a major tune stays major, and takes six flats and not six sharps" {
   tab.type("Start from", twinkle)
   expect press(tab, up, times: 6)
     == ["D♭ major", "D major", "E♭ major", "E major", "F major", "G♭ major"]
-  expect notes_in(tab) == "G♭4 G♭4 D♭5 D♭5 E♭5 E♭5 D♭5"
+  expect pitches_read(tab, "#line-concert") == "G♭4 G♭4 D♭5 D♭5 E♭5 E♭5 D♭5"
 }
 
 test "a note that the reader has raised goes with the rest" {
@@ -92,7 +86,7 @@ test "a note that the reader has raised goes with the rest" {
   tab.press_in("Your tune, note 1", "right")
   tab.click("E♯")
   expect press(tab, down) == ["C♯ minor"]
-  expect notes_in(tab) == "C♯4 D♯♯4 E4 F♯4 G♯4 E4 G♯4 F♯♯4 D♯4 F♯♯4 F♯4 D4 F♯4"
+  expect pitches_read(tab, "#line-concert") == "C♯4 D♯♯4 E4 F♯4 G♯4 E4 G♯4 F♯♯4 D♯4 F♯♯4 F♯4 D4 F♯4"
 }
 
 test "the keynote stops at C3 and at B5" {
@@ -113,8 +107,8 @@ test "a semitone down brings the tune into a baritone's range" {
 
   tab.click(down)
   expect tab.texts(answer) == ["Yes. It sounds just as it should."]
-  expect notes_in(tab, "#part-in-hand") == "B♭5 C6 D♭6 E♭6 F6 D♭6 F6 E6 C6 E6 E♭6 C♭6 E♭6"
-  expect tab.texts(css("#part-check .key-name")) == ["B♭ minor, 5 flats"]
+  expect pitches_read(tab, "#part-in-hand") == "B♭5 C6 D♭6 E♭6 F6 D♭6 F6 E6 C6 E6 E♭6 C♭6 E♭6"
+  expect keys_in(tab, "#part-check") == ["B♭ minor, 5 flats"]
   expect tab.texts(css("#part-check .remark")) == [
     "Spelled by interval, this is A♯ minor, with 7 sharps. It’s respelled here in B♭ minor, which sounds the same and has 5 flats.",
   ]
@@ -147,7 +141,7 @@ test "Semitone down stays still on a phone, as warnings and announcements come a
     tab.click(down)
     expect (tab.bounding_box(down).y - before).abs() <= 2.0
     expect not tab.overflows_horizontally(css("html"))
-    remarks.push((warnings(tab).size, tab.count(css("#score .announcement"))))
+    remarks.push((warnings_in(tab, "#score").size, tab.count(css("#score .announcement"))))
   }
 
   // The flute runs out from B minor on. The saxophone is respelled in C♯ minor and in G♯ minor,

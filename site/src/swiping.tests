@@ -1,13 +1,13 @@
 // In the score a finger drags only the selected note, so that a swipe anywhere else can scroll.
 import test_tabs { BrowserTab, css, open_blank_tab, wait }
+import ./helpers/page { pitch_of, redo_in, score_note, tune_note, undo_in }
 import ./sound/listening { QuietSpeaker, last_heard }
 import ./sound/synthesizer { Speaker }
 import ./sound/tones { Voice }
-import ./undoing { redo_in, undo_in }
 
 with test_tabs, Speaker = QuietSpeaker {}
 
-fn open_on_a_phone() -> BrowserTab {
+fn open_on_a_touch_screen() -> BrowserTab {
   tab = open_blank_tab()
   tab.add_touch_screen()
   tab.visit("/")
@@ -16,12 +16,10 @@ fn open_on_a_phone() -> BrowserTab {
   tab
 }
 
-fn note_on(line: Str, number: Int) -> Text { css("#line-{line} .handle:nth-of-type({number})") }
-
 // Puts a finger on the middle of a note, moves it this far and lifts it. Returns how far up the
 // window its staff has gone.
 fn swipe(tab: BrowserTab, line: Str, number: Int, up: F64, right: F64 = 0.0) -> F64 {
-  (note, staff) = (note_on(line, number), css("#line-{line} .lines"))
+  (note, staff) = (score_note(line, number), css("#line-{line} .lines"))
   box = tab.bounding_box(note)
   if not (250.0 < box.y < 550.0) {
     tab.hover(note)
@@ -39,30 +37,26 @@ fn swipe(tab: BrowserTab, line: Str, number: Int, up: F64, right: F64 = 0.0) -> 
   before - tab.bounding_box(staff).y
 }
 
-fn pitch_of(tab: BrowserTab, number: Int) -> Text? {
-  tab.attribute("Your tune, note {number}", "aria-valuetext")
-}
-
 fn selected(tab: BrowserTab) -> Text? { tab.attribute(css("#editor .selected"), "aria-label") }
 
 test "a swipe from the clarinet's note 8 scrolls, and after a tap that note can be dragged" {
-  tab = open_on_a_phone()
+  tab = open_on_a_touch_screen()
   scrolled = swipe(tab, "clarinet", 8, 200.0)
-  expect pitch_of(tab, 8) == "G♯4" and tab.is_disabled(undo_in("#editor"))
+  expect pitch_of(tab, tune_note(8)) == "G♯4" and tab.is_disabled(undo_in("#editor"))
   expect scrolled > 150.0
   expect Speaker.play.calls.is_empty() and selected(tab) == "Your tune, note 1"
 
-  tab.tap(note_on("clarinet", 8))
+  tab.tap(score_note("clarinet", 8))
   expect selected(tab) == "Your tune, note 8"
   expect Speaker.play.calls.size == 1 and last_heard(:wind(:clarinet)) == [68]
 
   expect swipe(tab, "clarinet", 8, 3.5).abs() <= 2.0
-  expect pitch_of(tab, 8) == "A4"
+  expect pitch_of(tab, tune_note(8)) == "A4"
 
   tab.tap(undo_in("#score"))
-  expect pitch_of(tab, 8) == "G♯4"
+  expect pitch_of(tab, tune_note(8)) == "G♯4"
   tab.tap(redo_in("#score"))
-  expect pitch_of(tab, 8) == "A4"
+  expect pitch_of(tab, tune_note(8)) == "A4"
 }
 
 const staves: List<(Text, Voice)> = [
@@ -94,8 +88,8 @@ test "a swipe in any direction, from any note but the selected one, does nothing
   seat = each(0..5)
   (line, _) = staves[seat]
   chosen = 3 * seat + 1
-  tab = open_on_a_phone()
-  tab.tap(note_on(line, chosen))
+  tab = open_on_a_touch_screen()
+  tab.tap(score_note(line, chosen))
   tab.tap("Hear all four parts")
   before = state_of(tab)
   for number in 1..=13 {
@@ -111,7 +105,7 @@ test "a swipe in any direction, from any note but the selected one, does nothing
 
 test "on any staff, a tap selects a note and sounds it once, and then any staff can drag it" {
   set_time_limit(120s)
-  tab = open_on_a_phone()
+  tab = open_on_a_touch_screen()
   for seat, (number, height, moved) in [
     (2, 64, "G4"),
     (5, 69, "C5"),
@@ -130,14 +124,14 @@ test "on any staff, a tap selects a note and sounds it once, and then any staff 
     }
 
     expect swipe(tab, staves[(seat + 2) % 5].0, number, 7.0).abs() <= 2.0
-    expect pitch_of(tab, number) == moved
+    expect pitch_of(tab, tune_note(number)) == moved
   }
 }
 
 // The browser doesn't scroll for a second finger, and so doesn't say that it has swiped.
 test "while one finger drags a note, another's swipe does nothing, and its tap ends the drag" {
-  (held, other) = (note_on("horn", 1), note_on("horn", 8))
-  tab = open_on_a_phone()
+  (held, other) = (score_note("horn", 1), score_note("horn", 8))
+  tab = open_on_a_touch_screen()
   tab.finger_down(held, 9.0, 15.0)
   tab.finger_move(held, 9.0, 8.0)
   before = state_of(tab)
@@ -151,19 +145,19 @@ test "while one finger drags a note, another's swipe does nothing, and its tap e
   tab.finger_move(held, 9.0, -20.0)
   tab.finger_up()
   expect selected(tab) == "Your tune, note 8" and last_heard(:wind(:horn)) == [68]
-  expect (pitch_of(tab, 1), pitch_of(tab, 8)) == ("F4", "G♯4")
+  expect (pitch_of(tab, tune_note(1)), pitch_of(tab, tune_note(8))) == ("F4", "G♯4")
 }
 
 test "a mouse in the score, and a finger in the second chapter, drag any note at once" {
-  tab = open_on_a_phone()
-  tab.point_at(note_on("horn", 8), 9.0, 15.0)
+  tab = open_on_a_touch_screen()
+  tab.point_at(score_note("horn", 8), 9.0, 15.0)
   tab.pointer_down()
-  tab.point_at(note_on("horn", 8), 9.0, 8.0)
+  tab.point_at(score_note("horn", 8), 9.0, 8.0)
   tab.pointer_up()
-  expect pitch_of(tab, 8) == "B♭4"
+  expect pitch_of(tab, tune_note(8)) == "B♭4"
 
   tab.finger_down("Your tune, note 2", 9.0, 30.0)
   tab.finger_move("Your tune, note 2", 9.0, 5.0)
   tab.finger_up()
-  expect pitch_of(tab, 2) == "C5"
+  expect pitch_of(tab, tune_note(2)) == "C5"
 }

@@ -1,13 +1,10 @@
 // The second chapter and the score each have an Undo and a Redo, and they share one history.
 import test_tabs { BrowserTab, css, open_tab }
+import ./helpers/page { pitch_of, redo_in, tune_note, undo_in }
 import ./sound/listening { QuietSpeaker }
 import ./sound/synthesizer { Speaker }
 
 with test_tabs, Speaker = QuietSpeaker {}
-
-pub fn undo_in(figure: Str) -> Text { css("{figure} button", text: "Undo") }
-
-pub fn redo_in(figure: Str) -> Text { css("{figure} button", text: "Redo") }
 
 fn expect_enabled(tab: BrowserTab, can_undo: Bool, can_redo: Bool) {
   for figure in ["#editor", "#score"] {
@@ -15,8 +12,6 @@ fn expect_enabled(tab: BrowserTab, can_undo: Bool, can_redo: Bool) {
       == (can_undo, can_redo)
   }
 }
-
-fn first_note(tab: BrowserTab) -> Text? { tab.attribute("Your tune, note 1", "aria-valuetext") }
 
 test "the score's Undo takes back an octave and its warning, and stays still" {
   undo = undo_in("#score")
@@ -29,7 +24,7 @@ test "the score's Undo takes back an octave and its warning, and stays still" {
   tab.hover(undo)
   before = tab.bounding_box(undo).y
   tab.click(undo)
-  expect first_note(tab) == "D4" and tab.count(css(".range-warning")) == 0
+  expect pitch_of(tab, tune_note(1)) == "D4" and tab.count(css(".range-warning")) == 0
   expect (tab.bounding_box(undo).y - before).abs() <= 2.0
   expect_enabled(tab, false, true)
 }
@@ -46,7 +41,7 @@ test "either chapter's buttons undo and redo what was done in the other" {
     (redo_in("#score"), "E5", true, false),
   ] {
     tab.click(button)
-    expect first_note(tab) == note
+    expect pitch_of(tab, tune_note(1)) == note
     expect_enabled(tab, can_undo, can_redo)
   }
 }

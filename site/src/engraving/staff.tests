@@ -1,6 +1,7 @@
 import test_tabs { BrowserTab, open_tab }
+import ../helpers/notes_from_layout { played }
+import ../helpers/page { respelling_switch, tune_note }
 import ../helpers/signs_from_markup { read_staff }
-import ../helpers/notes_from_layout { sight_read, written_out }
 import ../sound/listening { QuietSpeaker }
 import ../sound/synthesizer { Speaker }
 
@@ -13,8 +14,6 @@ fn open_page() -> BrowserTab {
   tab.resize(each(1280, 390), 800)
   tab
 }
-
-fn played(tab: BrowserTab, within: Str) -> Text { written_out(sight_read(tab, within)) }
 
 test "a player reads each song as it's meant, with its bar lines in the right places" {
   tab = open_page()
@@ -46,7 +45,7 @@ test "a player reads double flats, and double sharps even in a signature" {
     == "A♭4 B♭4 C♭5 D♭5 | E♭5 C♭5 E♭5- | D5 B♭4 D5- | D♭5 B♭♭4 D♭5-"
   tab.click("Octave down")
   tab.click("A♯ minor")
-  tab.click("Respell a part if it has a simpler key")
+  tab.click(respelling_switch)
   expect played(tab, "#line-saxophone")
     == "F♯♯4 G♯♯4 A♯4 B♯4 | C♯♯5 A♯4 C♯♯5- | B♯♯4 G♯♯4 B♯♯4- | B♯4 G♯4 B♯4-"
 }
@@ -54,7 +53,7 @@ test "a player reads double flats, and double sharps even in a signature" {
 test "a player reads a triple sharp" {
   tab = open_page()
   tab.click("A♯ minor")
-  tab.click("Respell a part if it has a simpler key")
+  tab.click(respelling_switch)
   tab.press_in("Your tune, note 2", "enter")
   tab.click("B♯♯")
   expect played(tab, "#line-saxophone").starts_with("F♯♯5 G♯♯♯5 A♯5 B♯5 |")
@@ -78,7 +77,7 @@ test "a player reads each of the opening's staves" {
 }
 
 fn move_up(tab: BrowserTab, number: Int, steps: Int) {
-  for _ in 0..steps { tab.press_in("Your tune, note {number}", "up") }
+  for _ in 0..steps { tab.press_in(tune_note(number), "up") }
 }
 
 test "a sharp is canceled in another octave, and then printed again" {

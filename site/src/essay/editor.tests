@@ -1,15 +1,15 @@
 import test_tabs { BrowserTab, css, open_tab, wait }
+import ../helpers/notes_from_layout { played }
+import ../helpers/page { names_in, redo_in, undo_in }
 import ../helpers/signs_from_markup { read_staff }
-import ../helpers/notes_from_layout { sight_read, written_out }
 import ../sound/listening { QuietSpeaker, last_heard }
 import ../sound/synthesizer { Speaker }
-import ../undoing { redo_in, undo_in }
 
 with test_tabs, Speaker = QuietSpeaker {}
 
 const mountain_king = "D E F G A F A G♯ E G♯ G E♭ G"
 
-fn names(tab: BrowserTab) -> Text { tab.texts(css("#editor .name")).join(" ") }
+fn names(tab: BrowserTab) -> Text { names_in(tab, "#editor") }
 
 // Where the pointer has to be, on the editor's sheet, to put a note this many steps higher.
 fn above(tab: BrowserTab, position: Int, steps: Int) -> (F64, F64) {
@@ -77,7 +77,7 @@ test "a note that's held while a phone is turned reaches the other chapters, and
   tab.resize(800, 390)
   tab.finger_up()
   expect names(tab) == "D E F G A F A G♯ E C G E♭ G"
-  expect tab.texts(css("#guess .name")).join(" ") == names(tab)
+  expect names_in(tab, "#guess") == names(tab)
   tab.click(undo_in("#editor"))
   expect names(tab) == mountain_king
 }
@@ -108,9 +108,7 @@ test "whatever interrupts a drag, the chapters agree afterward, and it can all b
   }
 
   tab.finger_up()
-  for staff in ["#guess", "#line-concert"] {
-    expect tab.texts(css("{staff} .name")).join(" ") == names(tab)
-  }
+  for staff in ["#guess", "#line-concert"] { expect names_in(tab, staff) == names(tab) }
 
   while tab.is_enabled(undo_in("#editor")) { tab.click(undo_in("#editor")) }
   expect names(tab) == mountain_king
@@ -203,8 +201,8 @@ test "on a phone both lines have a clef and a key signature, and only the first 
   for line in [first, second] { expect read_staff(tab, line).starts_with("bB4 |") }
 
   // A sight reader also looks for the clef.
-  expect written_out(sight_read(tab, first)) == "D4 E4 F4 G4 | A4 F4 A4-"
-  expect written_out(sight_read(tab, second)) == "G♯4 E4 G♯4- | G4 E♭4 G4-"
+  expect played(tab, first) == "D4 E4 F4 G4 | A4 F4 A4-"
+  expect played(tab, second) == "G♯4 E4 G♯4- | G4 E♭4 G4-"
 }
 
 test "the staff shows the rhythm, and the ledger lines that a note needs" {

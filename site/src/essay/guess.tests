@@ -1,6 +1,7 @@
 import test_tabs { BrowserTab, css, open_tab }
+import ../helpers/notes_from_layout { played }
+import ../helpers/page { warnings_in }
 import ../helpers/signs_from_markup { read_staff }
-import ../helpers/notes_from_layout { sight_read, written_out }
 import ../sound/listening { QuietSpeaker, last_heard }
 import ../sound/synthesizer { Speaker }
 
@@ -50,7 +51,7 @@ test "the right letters in the wrong octave are wrong" {
   tab.press_in("Your guess", "down")
   expect tab.is_disabled("Slide down a semitone")
   expect tab.texts(css("#guess .distance")) == ["Down 12 semitones, in D minor"]
-  expect tab.texts(css("#guess .range-warning"))
+  expect warnings_in(tab, "#guess")
     == ["Too low for the clarinet: D3 (note 1), E♭3 (note 12). Its lowest written note is E3."]
 }
 
@@ -58,16 +59,14 @@ test "the staff rings the notes of a guess that are past this player's limits, a
   tab = open_tab("/")
   tab.set_reduced_motion(true)
   slide(tab, "down", 12)
-  expect written_out(sight_read(tab, "#guess"))
-    == "(D3) E3 F3 G3 | A3 F3 A3- | G♯3 E3 G♯3- | G3 (E♭3) G3-"
+  expect played(tab, "#guess") == "(D3) E3 F3 G3 | A3 F3 A3- | G♯3 E3 G♯3- | G3 (E♭3) G3-"
 
   // A horn can go no higher than C6, though a clarinet could play all of these.
   tab.click("Octave up")
   tab.click(css("#guess [role=tab]", text: "Horn"))
   slide(tab, "up", 5)
-  expect written_out(sight_read(tab, "#guess"))
-    == "G5 A5 B♭5 C6 | (D6) B♭5 (D6)- | (C♯6) A5 (C♯6)- | C6 A♭5 C6-"
-  expect tab.texts(css("#guess .range-warning")) == [
+  expect played(tab, "#guess") == "G5 A5 B♭5 C6 | (D6) B♭5 (D6)- | (C♯6) A5 (C♯6)- | C6 A♭5 C6-"
+  expect warnings_in(tab, "#guess") == [
     "Too high for the horn: D6 (notes 5 and 7), C♯6 (notes 8 and 10). Its highest written note is C6.",
   ]
 }

@@ -1,9 +1,9 @@
 import test_tabs { BrowserTab, css, open_tab, wait }
+import ../helpers/notes_from_layout { played }
+import ../helpers/page { keys_in, respelling_switch, undo_in }
 import ../helpers/signs_from_markup { read_staff }
-import ../helpers/notes_from_layout { sight_read, written_out }
 import ../sound/listening { QuietSpeaker, last_heard }
 import ../sound/synthesizer { Speaker }
-import ../undoing { undo_in }
 
 with test_tabs, Speaker = QuietSpeaker {}
 
@@ -12,7 +12,6 @@ const out_of_range = "It’s at the right pitch, but this tune goes out of your 
 const an_octave_low = "Nearly. It’s in the right key, but sounds an octave too low."
 const in_b_flat = "Clarinet in B♭, Trumpet in B♭ and Soprano Saxophone in B♭"
 const baritone = "Baritone Saxophone in E♭"
-const respelling = "Respell a part if it has a simpler key"
 
 const in_hand = "#part-in-hand"
 const needed = "#part-needed"
@@ -34,11 +33,6 @@ fn answer_in(tab: BrowserTab) -> Text { tab.texts(css("#part-check [role=status]
 fn lists(tab: BrowserTab) -> List<Text> { tab.texts(css("#part-check dd")) }
 
 fn choices(tab: BrowserTab) -> List<Text> { [tab.value("I play"), tab.value("The part says")] }
-
-fn keys(tab: BrowserTab) -> List<Text> { tab.texts(css("#part-check .key-name")) }
-
-// A ringed note is in brackets.
-fn played(tab: BrowserTab, line: Str) -> Text { written_out(sight_read(tab, line)) }
 
 fn remarks(tab: BrowserTab, within: Str = "#part-check") -> List<Text> {
   tab.texts(css("{within} .remark"))
@@ -65,7 +59,8 @@ test "at first a B♭ clarinet has an A clarinet's part" {
   expect tab.is_visible("In a band set, another instrument’s part may carry a different line.")
 
   expect tab.texts(css("#part-check .heading b")) == ["The part in your hand", "The part you need"]
-  expect keys(tab) == ["F minor, 4 flats", "E minor, 1 sharp"] and remarks(tab).is_empty()
+  expect keys_in(tab, "#part-check") == ["F minor, 4 flats", "E minor, 1 sharp"]
+    and remarks(tab).is_empty()
   expect played(tab, in_hand) == "F4 G4 A♭4 B♭4 | C5 A♭4 C5- | B4 G4 B4- | B♭4 G♭4 B♭4-"
   expect played(tab, needed) == "E4 F♯4 G4 A4 | B4 G4 B4- | A♯4 F♯4 A♯4- | A4 F4 A4-"
 }
@@ -73,7 +68,7 @@ test "at first a B♭ clarinet has an A clarinet's part" {
 test "a trumpet can use a clarinet's part until the tune goes too low" {
   tab = open_with("Trumpet in B♭", "Clarinet in B♭")
   expect answer_in(tab) == yes and lists(tab) == [in_b_flat, in_b_flat]
-  expect keys(tab) == ["E minor, 1 sharp"] and remarks(tab).is_empty()
+  expect keys_in(tab, "#part-check") == ["E minor, 1 sharp"] and remarks(tab).is_empty()
 
   tab.click("Octave down")
   expect answer_in(tab) == out_of_range and lists(tab) == [in_b_flat, "Clarinet in B♭"]
@@ -90,7 +85,8 @@ test "a trumpet can use a clarinet's part until the tune goes too low" {
 test "a tenor saxophone is an octave low from a clarinet's part, and a fourth low from an alto's" {
   tab = open_with("Tenor Saxophone in B♭", "Clarinet in B♭")
   expect answer_in(tab) == an_octave_low and lists(tab) == ["Tenor Saxophone in B♭", in_b_flat]
-  expect keys(tab) == ["E minor, 1 sharp", "E minor, 1 sharp"] and remarks(tab).is_empty()
+  expect keys_in(tab, "#part-check") == ["E minor, 1 sharp", "E minor, 1 sharp"]
+    and remarks(tab).is_empty()
   expect played(tab, in_hand).starts_with("E4 ") and played(tab, needed).starts_with("E5 ")
 
   tab.type("The part says", "Alto Saxophone in E♭")
@@ -101,7 +97,7 @@ test "a baritone's own part is too high for it, and an E♭ clarinet's sounds tw
   too_high = "Too high for the Baritone Saxophone in E♭: F♯6 (notes 5 and 7). Its highest written note is F6."
   tab = open_with(baritone, baritone)
   expect answer_in(tab) == out_of_range and lists(tab) == [baritone, "nobody here, for this tune"]
-  expect keys(tab) == ["B minor, 2 sharps"] and remarks(tab) == [too_high]
+  expect keys_in(tab, "#part-check") == ["B minor, 2 sharps"] and remarks(tab) == [too_high]
   expect played(tab, in_hand) == "B5 C♯6 D6 E6 | (F♯6) D6 (F♯6)- | E♯6 C♯6 E♯6- | E6 C6 E6-"
 
   tab.type("The part says", "Clarinet in E♭")
@@ -128,15 +124,15 @@ test "an A clarinet's part of eight flats follows the respelling switch, and is 
   simpler = "C♯ minor, which sounds the same and has 4 sharps."
   tab = open_with("Clarinet in A", "Clarinet in A")
   tab.click("B♭ minor")
-  expect answer_in(tab) == yes and keys(tab) == ["C♯ minor, 4 sharps"]
+  expect answer_in(tab) == yes and keys_in(tab, "#part-check") == ["C♯ minor, 4 sharps"]
   expect played(tab, in_hand) == "C♯5 D♯5 E5 F♯5 | G♯5 E5 G♯5- | F♯♯5 D♯5 F♯♯5- | F♯5 D5 F♯5-"
   expect remarks(tab) == ["{strict} It’s respelled here in {simpler}"]
   tab.click(hear_in_hand)
   expect last_heard(:wind(:a_clarinet)) == tune.map(height => height + 8)
   tab.click(hear_in_hand)
 
-  tab.click(respelling)
-  expect answer_in(tab) == yes and keys(tab) == ["D♭ minor, 8 flats"]
+  tab.click(respelling_switch)
+  expect answer_in(tab) == yes and keys_in(tab, "#part-check") == ["D♭ minor, 8 flats"]
   expect read_staff(tab, in_hand).starts_with("bbB4 bE5 bA4 bD5 bG4 bC5 bF4 |")
   expect played(tab, in_hand) == "D♭5 E♭5 F♭5 G♭5 | A♭5 F♭5 A♭5- | G5 E♭5 G5- | G♭5 E♭♭5 G♭5-"
   expect remarks(tab) == ["{strict} It would be simpler in {simpler}"]

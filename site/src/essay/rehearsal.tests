@@ -1,4 +1,5 @@
 import test_tabs { BrowserTab, css, open_tab, wait }
+import ../helpers/page { warnings_in }
 import ../music/instrument { Instrument, quartet }
 import ../helpers/signs_from_markup { read_staff }
 import ../sound/listening { QuietSpeaker, last_heard }
@@ -8,7 +9,7 @@ with test_tabs, Speaker = QuietSpeaker {}
 
 fn results(tab: BrowserTab) -> List<Text> { tab.texts(css(".stand .result")) }
 
-fn first_notes() -> List<Int> { quartet.map(player => last_heard(:wind(player))[0]) }
+fn first_heard() -> List<Int> { quartet.map(player => last_heard(:wind(player))[0]) }
 
 // How many rows above the tune's outline each of a player's bars is drawn.
 fn rows_above(tab: BrowserTab, player: Instrument) -> List<Int> {
@@ -36,14 +37,14 @@ test "a saxophone with the clarinet's part is heard and drawn seven semitones lo
   tab.set_reduced_motion(true)
   tab.type("The part on the saxophone’s stand", "Clarinet part")
   expect read_staff(tab, "#stand-saxophone") == "#F5 | E4 F4 G4 A4"
-  expect first_notes() == [62, 62, 62, 55]
+  expect first_heard() == [62, 62, 62, 55]
   expect results(tab)[3] == "Sounds 7 semitones too low"
   expect rows_above(tab, :saxophone) == List.filled(13, -7)
   expect rows_above(tab, :flute) == List.filled(13, 0)
   expect tab.is_visible("Nobody misreads a note, yet every note from the saxophone is wrong.")
 
   tab.click("Put it right")
-  expect first_notes() == [62, 62, 62, 62]
+  expect first_heard() == [62, 62, 62, 62]
     and tab.is_visible("Four different pages, and one sound.")
   expect tab.value("The part on the saxophone’s stand") == "saxophone"
 }
@@ -51,11 +52,11 @@ test "a saxophone with the clarinet's part is heard and drawn seven semitones lo
 test "each return hands out the parts that its story tells of" {
   tab = open_tab("/")
   tab.click("“We copied the flute part for our clarinetist.”")
-  expect first_notes() == [62, 60, 62, 62]
+  expect first_heard() == [62, 60, 62, 62]
   tab.click("“He plays alto sax, but the clarinet book was on sale.”")
-  expect first_notes() == [62, 62, 62, 55]
+  expect first_heard() == [62, 62, 62, 55]
   tab.click("“Somebody dropped the folders.”")
-  expect first_notes() == [64, 60, 64, 60]
+  expect first_heard() == [64, 60, 64, 60]
   expect results(tab)[..2] == ["Sounds 2 semitones too high", "Sounds 2 semitones too low"]
 }
 
@@ -64,7 +65,7 @@ test "a wrong part is held to the range of whoever has to play it" {
   tab.type("Start from", "Für Elise")
   expect tab.count(css("#rehearsal .range-warning")) == 0
   tab.type("The part on the horn’s stand", "Saxophone part")
-  expect tab.texts(css("#rehearsal .range-warning"))
+  expect warnings_in(tab, "#rehearsal")
     == ["Too high for the horn: C♯6 (notes 1, 3 and 5). Its highest written note is C6."]
   expect tab.texts(css("#stand-horn .stray .name")) == ["C♯"]
 }

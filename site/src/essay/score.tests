@@ -1,18 +1,11 @@
 import test_tabs { BrowserTab, css, open_tab }
+import ../helpers/notes_from_layout { played }
+import ../helpers/page { keys_in, names_in, pitch_of, respelling_switch, warnings_in }
 import ../helpers/signs_from_markup { read_staff }
-import ../helpers/notes_from_layout { sight_read, written_out }
 import ../sound/listening { QuietSpeaker, last_heard }
 import ../sound/synthesizer { Speaker }
 
 with test_tabs, Speaker = QuietSpeaker {}
-
-const respelling = "Respell a part if it has a simpler key"
-
-fn names(tab: BrowserTab, line: Str) -> Text { tab.texts(css("#line-{line} .name")).join(" ") }
-
-fn keys(tab: BrowserTab) -> List<Text> { tab.texts(css("#score .key-name")) }
-
-fn warnings(tab: BrowserTab) -> List<Text> { tab.texts(css("#score .range-warning")) }
 
 fn is_ringed(tab: BrowserTab, player: Instrument, key_name: Str) -> Bool {
   (ring, stop) = (tab.bounding_box(css(".ring.voice-{player.name}")), tab.bounding_box(key_name))
@@ -23,7 +16,7 @@ test "a new key gives each part its own signature and accidentals" {
   tab = open_tab("/")
   tab.set_reduced_motion(true)
   tab.click("F minor")
-  expect keys(tab) == [
+  expect keys_in(tab, "#score") == [
     "F minor, 4 flats", "F minor, 4 flats", "G minor, 2 flats", "C minor, 3 flats",
     "D minor, 1 flat",
   ]
@@ -48,7 +41,7 @@ test "a part of eight sharps is respelled unless the reader says not to, and eit
   expect tab.count(css("#score .announcement")) == 2
   expect tab.has_text(css("#line-saxophone .announcement"), "It’s respelled here in A♭ major")
 
-  tab.click(respelling)
+  tab.click(respelling_switch)
   expect read_staff(tab, "#line-saxophone") == "xF5 #C5 #G5 #D5 #A4 #E5 #B4 | G5 G5 D6 D6 E6 E6 D6"
   expect tab.has_text(css("#line-saxophone .announcement"), "It would be simpler in A♭ major")
 }
@@ -76,7 +69,7 @@ test "the simpler key that's said to sound the same does, when the reader picks 
 test "in every key, all four parts sound the tune and transpose back to its spelling" {
   set_time_limit(120s)
   tab = open_tab("/")
-  if each(false, true) { tab.click(respelling) }
+  if each(false, true) { tab.click(respelling_switch) }
   tab.click("Transposed back")
   keynotes = "A♭ E♭ B♭ F C G D A E B F♯ C♯ G♯ D♯ A♯".words().list()
   for i, first in [68, 63, 70, 65, 60, 67, 62, 69, 64, 71, 66, 61, 68, 63, 70] {
@@ -85,27 +78,28 @@ test "in every key, all four parts sound the tune and transpose back to its spel
     wanted = [0, 2, 3, 5, 7, 3, 7, 6, 2, 6, 5, 1, 5].map(semitones => first + semitones)
     for player in quartet {
       expect last_heard(:wind(player)) == wanted[..]
-      expect names(tab, player.name) == names(tab, "concert")
+      expect names_in(tab, "#line-{player.name}") == names_in(tab, "#line-concert")
     }
   }
 
   tab.click("D minor")
-  expect names(tab, "concert") == "D E F G A F A G♯ E G♯ G E♭ G"
+  expect names_in(tab, "#line-concert") == "D E F G A F A G♯ E G♯ G E♭ G"
 }
 
 test "notes that leave a range are marked and named" {
   tab = open_tab("/")
-  expect warnings(tab).is_empty()
+  expect warnings_in(tab, "#score").is_empty()
   tab.click("B minor")
-  expect warnings(tab)
+  expect warnings_in(tab, "#score")
     == ["Too high for the horn: C♯6 (notes 5 and 7). Its highest written note is C6."]
 
   // The horn's B♯5 is the same pitch as its top C, so it isn't among them.
-  expect names(tab, "horn") == "F♯ G♯ A B C♯ A C♯ B♯ G♯ B♯ B G B"
+  expect names_in(tab, "#line-horn") == "F♯ G♯ A B C♯ A C♯ B♯ G♯ B♯ B G B"
   expect tab.texts(css("#score .stray .name")) == ["C♯", "C♯"]
 
   tab.click("Octave down")
-  expect warnings(tab) == ["Too low for the flute: B3 (note 1). Its lowest written note is C4."]
+  expect warnings_in(tab, "#score")
+    == ["Too low for the flute: B3 (note 1). Its lowest written note is C4."]
   expect tab.is_disabled("Octave down")
 }
 
@@ -114,12 +108,12 @@ test "Transposed back keeps the flute's rings, and its warning names the notes a
   tab.click("Octave down")
   tab.click("Transposed back")
   rest = "for the flute: D3 (note 1), E3 (notes 2 and 9), F3 (notes 3 and 6), G3 (notes 4, 11 and 13), A3 (notes 5 and 7), G♯3 (notes 8 and 10), E♭3 (note 12). Its lowest written note is C4."
-  expect warnings(tab) == ["As written, too low {rest}"]
+  expect warnings_in(tab, "#score") == ["As written, too low {rest}"]
   expect tab.count(css("#line-flute .stray")) == 13 and tab.count(css("#score .stray")) == 13
-  expect tab.attribute("Horn in F, note 1", "aria-valuetext") == "D3"
+  expect pitch_of(tab, "Horn in F, note 1") == "D3"
 
   tab.click("As written")
-  expect warnings(tab) == ["Too low {rest}"]
+  expect warnings_in(tab, "#score") == ["Too low {rest}"]
 }
 
 test "Transposed back rings the horn's G5, since she reads it as D6" {
@@ -127,10 +121,9 @@ test "Transposed back rings the horn's G5, since she reads it as D6" {
   tab.set_reduced_motion(true)
   for _ in 0..9 { tab.press_in("Your tune, note 9", "up") }
   tab.click("Transposed back")
-  expect written_out(sight_read(tab, "#line-horn"))
-    == "D4 E4 F4 G4 | A4 F4 A4- | G♯4 (G5) G♯4- | G4 E♭4 G4-"
+  expect played(tab, "#line-horn") == "D4 E4 F4 G4 | A4 F4 A4- | G♯4 (G5) G♯4- | G4 E♭4 G4-"
   expect tab.count(css("#score .stray")) == 1
-  expect warnings(tab)
+  expect warnings_in(tab, "#score")
     == ["As written, too high for the horn: D6 (note 9). Its highest written note is C6."]
 }
 
@@ -150,7 +143,7 @@ test "a staff stays still while its note is dragged out of range, and the warnin
   before = tab.bounding_box(css("#line-horn .staff"))
   tab.pointer_down()
   tab.point_at(css("#line-horn .handled"), 100.0, 110.0)
-  expect tab.texts(css("#score .stray .name")).size > 0 and warnings(tab).is_empty()
+  expect tab.texts(css("#score .stray .name")).size > 0 and warnings_in(tab, "#score").is_empty()
   expect tab.bounding_box(css("#line-horn .staff")) == before
   tab.pointer_up()
   expect tab.has_text(css("#line-flute .range-warning"), "Too low for the flute")

@@ -19,18 +19,6 @@ pub fn ReadNote.name(self) -> Text {
 
 pub fn ReadNote.full_name(self) -> Text { "{@name()}{@step / 7}" }
 
-// Such as "D4 (E4) | F♯4-". A ringed note is in brackets, and a dash holds a note for another beat.
-pub fn written_out(notes: [ReadNote]) -> Text {
-  var words = List<Text>()
-  for i, note in notes {
-    for _ in (if i == 0 { 0 } else { notes[i - 1].bar })..note.bar { words.push("|") }
-    name = if note.is_ringed { "({note.full_name()})" } else { note.full_name() }
-    words.push(name + "-".repeat(note.beats - 1))
-  }
-
-  words.join(" ")
-}
-
 const top_line = 38
 const bottom_line = 30
 
@@ -156,4 +144,22 @@ pub fn sight_read(tab: BrowserTab, within: Str) -> List<ReadNote> {
   }
 
   notes
+}
+
+// The pitches alone, such as "D4 E4 F♯4".
+pub fn pitches_read(tab: BrowserTab, within: Str) -> Text {
+  sight_read(tab, within).map(note => note.full_name()).join(" ")
+}
+
+// Such as "D4 (E4) | F♯4-". A ringed note is in brackets, and a dash holds a note for another beat.
+pub fn played(tab: BrowserTab, within: Str) -> Text {
+  notes = sight_read(tab, within)
+  var words = List<Text>()
+  for i, note in notes {
+    for _ in (if i == 0 { 0 } else { notes[i - 1].bar })..note.bar { words.push("|") }
+    name = if note.is_ringed { "({note.full_name()})" } else { note.full_name() }
+    words.push(name + "-".repeat(note.beats - 1))
+  }
+
+  words.join(" ")
 }
