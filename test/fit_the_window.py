@@ -3,14 +3,11 @@
 
 This is a script because a page test can't change the browser's default font.
 """
-import os
 import sys
-from concurrent.futures import ThreadPoolExecutor
 
 sys.dont_write_bytecode = True
 
-from chromium import browser_for
-from reader import DESKTOP, new_reader
+from visits import Visit, run_and_exit
 
 # Lists whatever sticks out of the thing that should hold it.
 MISFITS = """async () => {
@@ -89,31 +86,23 @@ WIDTHS = [*range(320, 500, 10), 560]
 WIDTHS += [640, 641, 700, 701, 721, 788, 800, 801, 876, 900, 901, 1024, 1200, 1350, 1500]
 
 
-def complaints_for(has_touch):
-    complaints = []
-    with browser_for(os.environ["SITE"]) as browser:
-        for prepare in leave_it_fresh, tick_every_tab, bring_out_the_longest_words:
-            with new_reader(browser, DESKTOP, has_anchoring=True) as reader:
-                prepare(reader)
+def fit_every_width(reader, prepare, pointer):
+    prepare(reader)
 
-                # A touch screen has larger buttons, and a mouse has a scroll bar.
-                reader.page.call("Emulation.setTouchEmulationEnabled", enabled=has_touch)
-                reader.page.call("Emulation.setScrollbarsHidden", hidden=has_touch)
-                for font, narrowest in NARROWEST.items():
-                    reader.page.call("Page.setFontSizes", fontSizes={"standard": font})
-                    for width in WIDTHS[WIDTHS.index(narrowest):]:
-                        reader.resize((width, 800))
-                        case = f"{prepare.__name__}, {width} px, font {font}, touch {has_touch}"
-                        complaints += [f"{case}: {misfit}" for misfit in reader.ask(MISFITS)]
-    return complaints
+    # A touch screen has larger buttons, and a mouse has a scroll bar.
+    reader.page.call("Emulation.setTouchEmulationEnabled", enabled=pointer == "touch")
+    reader.page.call("Emulation.setScrollbarsHidden", hidden=pointer == "touch")
+    misfits = []
+    for font, narrowest in NARROWEST.items():
+        reader.page.call("Page.setFontSizes", fontSizes={"standard": font})
+        for width in WIDTHS[WIDTHS.index(narrowest):]:
+            reader.resize((width, 800))
+            misfits += [f"\n  at {width} px, font {font}: {misfit}" for misfit in reader.ask(MISFITS)]
+    assert not misfits, "".join(misfits)
 
 
-def main():
-    with ThreadPoolExecutor() as pool:
-        complaints = sum(pool.map(complaints_for, [True, False]), [])
-
-    print(*complaints, f"{len(complaints)} things don't fit.", sep="\n")
-    return 1 if complaints else 0
-
-
-sys.exit(main())
+run_and_exit([
+    Visit(fit_every_width, prepare, pointer)
+    for prepare in (leave_it_fresh, tick_every_tab, bring_out_the_longest_words)
+    for pointer in ("touch", "mouse")
+])

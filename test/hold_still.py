@@ -3,23 +3,16 @@
 
 This is a script because a page test can't turn the browser's scroll anchoring off.
 """
-import itertools
-import os
 import random
 import sys
 import time
-from concurrent.futures import ThreadPoolExecutor
 
 sys.dont_write_bytecode = True
 
-from chromium import browser_for
-from reader import DESKTOP, PHONE, new_reader
+from reader import DESKTOP, PHONE
+from visits import Visit, expect_equal, run_and_exit
 
 RESPELLING = "Respell a part if it has a simpler key"
-
-
-def expect_equal(found, wanted):
-    assert found == wanted, f"found {found}, and not {wanted}"
 
 
 def drag_a_note_away_and_back(reader):
@@ -206,27 +199,9 @@ CASES = [
     use_anything_anywhere,
 ]
 
-
-def complaints_at(size):
-    complaints = []
-    with browser_for(os.environ["SITE"]) as browser:
-        for case, has_anchoring in itertools.product(CASES, [True, False]):
-            try:
-                with new_reader(browser, size, has_anchoring) as reader:
-                    case(reader)
-            except AssertionError as error:
-                anchoring = "on" if has_anchoring else "off"
-                complaints.append(f"{case.__name__}, {size[0]} px, anchoring {anchoring}: {error}")
-    return complaints
-
-
-def main():
-    with ThreadPoolExecutor() as pool:
-        complaints = sum(pool.map(complaints_at, [PHONE, DESKTOP]), [])
-
-    visits = 4 * len(CASES)
-    print(*complaints, f"{visits - len(complaints)} of {visits} visits held still.", sep="\n")
-    return 1 if complaints else 0
-
-
-sys.exit(main())
+run_and_exit([
+    Visit(case, size=size, has_anchoring=has_anchoring)
+    for case in CASES
+    for size in (PHONE, DESKTOP)
+    for has_anchoring in (True, False)
+])

@@ -1,14 +1,11 @@
 #!/usr/bin/env python3
 """Checks that a press in the score never undoes the reader's scrolling, where its controls stick."""
-import itertools
-import os
 import sys
-from concurrent.futures import ThreadPoolExecutor
 
 sys.dont_write_bytecode = True
 
-from chromium import browser_for
-from reader import DESKTOP, new_reader
+from reader import DESKTOP
+from visits import Visit, expect_equal, run_and_exit
 
 HEAR, CONTROLS, STAVES = "Hear all four parts", "#score .controls", "#score .staves"
 
@@ -40,10 +37,6 @@ def wheel(reader, pixels):
     reader.mouse("mouseWheel", 600, 400, deltaX=0, deltaY=pixels)
     reader.ask("scrolledTo", wanted)
     expect_equal(scroll_y(reader), wanted)
-
-
-def expect_equal(found, wanted):
-    assert found == wanted, f"the page is at {found}, and not {wanted}"
 
 
 def press(reader, control):
@@ -94,48 +87,29 @@ def press_a_stuck_control(reader, arrive, distance, control):
     before = edge(reader, STAVES, "top")
     press(reader, control)
     moved = edge(reader, STAVES, "top") - before
-    assert abs(edge(reader, CONTROLS, "top") - STUCK) <= 2, "the controls moved"
+    when = f"for {control}, from {distance} px"
+    assert abs(edge(reader, CONTROLS, "top") - STUCK) <= 2, f"the controls moved {when}"
     if control == HEAR:
-        assert moved == 0, f"the staves moved {moved:.0f} px, though nothing changed"
+        assert moved == 0, f"the staves moved {moved:.0f} px {when}, though nothing changed"
     elif room_below_the_controls(reader) > 2:
-        assert abs(moved) <= 1, f"the staves moved {moved:.0f} px"
+        assert abs(moved) <= 1, f"the staves moved {moved:.0f} px {when}"
 
 
-def complaints_for(has_anchoring):
-    complaints = []
-
-    def attempt(case, reader, *details):
-        try:
-            case(reader, *details)
-        except AssertionError as error:
-            words = [getattr(it, "__name__", it) for it in details]
-            complaints.append(f"{words}, anchoring {'on' if has_anchoring else 'off'}: {error}")
-
-    with browser_for(os.environ["SITE"]) as browser:
-        for size, presses in (DESKTOP, ["Octave down", "Semitone down"]), ((1024, 768), ["Octave down"]):
-            for offset in -1, 0, 1:
-                with new_reader(browser, size, has_anchoring) as reader:
-                    attempt(press_wheel_and_press_again, reader, presses, offset)
-
-        # Undo and Redo take away the flute's warnings, in three chapters, and bring them back.
-        with new_reader(browser, DESKTOP, has_anchoring) as reader:
-            reader.scroll_to("Octave down")
-            press(reader, "Octave down")
-            for details in itertools.product(
-                [come_down_from_the_top, come_up_from_the_foot, come_from_a_staff],
-                [-1.25, -0.875, -0.625, -0.25, 0.25, 0.625, 0.875, 1.25],
-                [HEAR, "Undo", "Redo"],
-            ):
-                attempt(press_a_stuck_control, reader, *details)
-    return complaints
+def press_stuck_controls(reader, arrive):
+    # Undo and Redo take away the flute's warnings, in three chapters, and bring them back.
+    reader.scroll_to("Octave down")
+    press(reader, "Octave down")
+    for distance in -1.25, -0.875, -0.625, -0.25, 0.25, 0.625, 0.875, 1.25:
+        for control in HEAR, "Undo", "Redo":
+            press_a_stuck_control(reader, arrive, distance, control)
 
 
-def main():
-    with ThreadPoolExecutor() as pool:
-        complaints = sum(pool.map(complaints_for, [True, False]), [])
+def visits_for(has_anchoring):
+    for size, presses in (DESKTOP, ["Octave down", "Semitone down"]), ((1024, 768), ["Octave down"]):
+        for offset in -1, 0, 1:
+            yield Visit(press_wheel_and_press_again, presses, offset, size=size, has_anchoring=has_anchoring)
+    for arrive in come_down_from_the_top, come_up_from_the_foot, come_from_a_staff:
+        yield Visit(press_stuck_controls, arrive, has_anchoring=has_anchoring)
 
-    print(*complaints, f"The page jumped {len(complaints)} times.", sep="\n")
-    return 1 if complaints else 0
 
-
-sys.exit(main())
+run_and_exit([*visits_for(has_anchoring=True), *visits_for(has_anchoring=False)])
