@@ -48,15 +48,9 @@ MISFITS = """async () => {
 }"""
 
 
-def press(reader, *controls):
-    for control in controls:
-        reader.scroll_to(control)
-        reader.click(control)
-
-
 def solve_guesses(reader, count):
     for tab in range(1, count + 1):
-        press(reader, f"#guess [role=tab]:nth-of-type({tab})", "#guess .ghost")
+        reader.find_and_click(f"#guess [role=tab]:nth-of-type({tab})", "#guess .ghost")
     assert reader.ask("() => document.querySelectorAll('#guess .tick').length") == count
 
 
@@ -71,8 +65,8 @@ def tick_every_tab(reader):
 def bring_out_the_longest_words(reader):
     reader.ask("choose", "I play", "Soprano Saxophone in B♭")
     reader.ask("choose", "The part says", "Baritone Saxophone in E♭")
-    press(reader, "A♯ minor", "Octave up", "Respell a part if it has a simpler key")
-    press(reader, "#tune-1", "#editor .segmented :last-child", "#rehearsal .slip:last-child")
+    reader.find_and_click("A♯ minor", "Octave up", "Respell a part if it has a simpler key")
+    reader.find_and_click("#tune-1", "#editor .segmented :last-child", "#rehearsal .slip:last-child")
 
     # That brings out the button "Try the saxophone".
     solve_guesses(reader, 3)

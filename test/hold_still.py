@@ -15,6 +15,19 @@ from visits import Visit, expect_equal, run_and_exit
 RESPELLING = "Respell a part if it has a simpler key"
 
 
+def click_in_place(reader, control, times=1):
+    """Expects the control to stay still, and returns the tune's first note after each click."""
+    if not 10 < reader.ask("middle", control)[1] < 790:
+        reader.scroll_to(control)
+    reader.watch(control)
+    first_notes = []
+    for count in range(1, times + 1):
+        reader.click(control)
+        reader.expect_still(f"at click {count}")
+        first_notes.append(reader.pitch("#concert-0"))
+    return first_notes
+
+
 def drag_a_note_away_and_back(reader):
     note, lines = "#part-saxophone-4", "#line-saxophone .lines"
     reader.scroll_to(note)
@@ -51,76 +64,61 @@ def step_a_note_and_undo(reader):
     expect_equal((reader.pitch(note), reader.warnings()), ("G4", []))
 
 
-def press_the_controls(reader):
+def click_the_controls(reader):
     for control in "G♯ minor", "A♯ minor", "D minor", "Octave down", RESPELLING, "Transposed back":
         reader.scroll_to(control)
-        reader.watch(control)
-        reader.click(control)
-        reader.expect_still("when it was pressed")
+        click_in_place(reader, control)
     expect_equal(reader.pitch("#part-horn-0"), "D3")
 
 
 def step_down_by_semitones(reader):
-    reader.scroll_to("Semitone down")
-    reader.watch("Semitone down")
-    for keynote in "C♯4", "C4", "B3", "B♭3", "A3", "G♯3":
-        reader.click("Semitone down")
-        reader.expect_still(f"on the way to {keynote}")
-        expect_equal(reader.pitch("#concert-0"), keynote)
+    first_notes = click_in_place(reader, "Semitone down", times=6)
+    expect_equal(first_notes, ["C♯4", "C4", "B3", "B♭3", "A3", "G♯3"])
 
 
 def undo_and_redo_by_button(reader):
     # One of the steps is another song, which on a phone takes a line out of the second chapter.
     reader.ask("choose", "Start from", "Twinkle, Twinkle, Little Star")
-    for control in "C♯ major", "Octave down":
+    reader.find_and_click("C♯ major", "Octave down")
+    for control, first_notes in ("Undo", ["C♯4", "C4", "D4"]), ("Redo", ["C4", "C♯4", "C♯3"]):
         reader.scroll_to(control)
-        reader.click(control)
-    for control, keynotes in ("Undo", ["C♯4", "C4", "D4"]), ("Redo", ["C4", "C♯4", "C♯3"]):
-        reader.scroll_to(control)
-        reader.watch(control)
-        for keynote in keynotes:
-            reader.click(control)
-            reader.expect_still(f"on the way to {keynote}")
-            expect_equal(reader.pitch("#concert-0"), keynote)
+        expect_equal(click_in_place(reader, control, times=3), first_notes)
 
 
 def scroll_after_a_press(reader):
-    reader.scroll_to("G♯ minor")
-    reader.click("G♯ minor")
-    before = reader.ask("() => scrollY")
+    reader.find_and_click("G♯ minor")
+    before = reader.scroll_y()
     reader.mouse("mouseWheel", 100, 400, deltaX=0, deltaY=300)
     reader.ask("scrolledTo", before + 300)
     time.sleep(1)
-    expect_equal(reader.ask("() => scrollY") - before, 300)
+    expect_equal(reader.scroll_y() - before, 300)
 
 
-def press_at_the_foot_of_the_score(reader):
+def click_at_the_foot_of_the_score(reader):
     # On a desktop the controls stick to the window, until the score's foot pushes them off it.
     for control in "G♯ minor", "Transposed back", "As written", "A♯ minor", "D minor":
-        reader.scroll_to("#line-saxophone .lines", 0.55)
-        bring_into_view(reader, control)
-        reader.watch(control)
-        reader.click(control)
-        reader.expect_still("when it was pressed")
+        reader.scroll_to("#line-saxophone .lines", 440)
+        click_in_place(reader, control)
     expect_equal(reader.pitch("#concert-0"), "D4")
 
 
-def press_what_the_window_cuts_off(reader):
+def click_what_the_window_cuts_off(reader):
     """Only a sliver of each thing shows, and a browser may want to bring the rest into view."""
     reader.ask("choose", "Start from", "Für Elise")  # Undo is then enabled too.
     for target in reader.ask("enabledIn", "#score :is(.controls, #line-horn)"):
-        for side, edge, y in ("bottom", 8, 4), ("top", reader.size[1] - 8, reader.size[1] - 4):
-            reader.ask("bringEdgeTo", target, side, edge)
+        for side, edge, y in ("bottom", 8, 4), ("top", 792, 796):
+            # The controls come unstuck once the score itself is cut off on that side.
+            reader.scroll_to("#score", edge, side)
+            reader.scroll_to(target, edge, side)
+            expect_equal(round(reader.edge(target, side)), edge)
             reader.watch(target)
             reader.click_at(reader.ask("middle", target)[0], y)
-            reader.expect_still(f"when its {side} edge was pressed")
+            reader.expect_still(f"when its {side} edge was clicked")
 
 
 def undo_with_nothing_focused(reader):
     # A button loses the focus when its press disables it, and some browsers never give it any.
-    reader.scroll_to("Octave down")
-    reader.watch("Octave down")
-    reader.click("Octave down")
+    click_in_place(reader, "Octave down")
     reader.ask("() => document.activeElement.blur()")
     reader.press("Ctrl+z")
     reader.expect_still("after Ctrl+Z")
@@ -129,32 +127,24 @@ def undo_with_nothing_focused(reader):
 
 def undo_from_another_chapter(reader):
     for chapter, is_clicked in ("#one-note", False), ("#rehearsal .slip", True):
-        reader.scroll_to("A♯ minor")
-        reader.click("A♯ minor")
-        reader.scroll_to(chapter, 0.1)
+        reader.find_and_click("A♯ minor")
+        reader.scroll_to(chapter, 80)
         if is_clicked:
             reader.click(chapter)
-        before = reader.ask("() => scrollY")
+        before = reader.scroll_y()
         reader.press("Ctrl+z")
         expect_equal(reader.pitch("#concert-0"), "D4")
         if not reader.has_anchoring:
-            expect_equal(reader.ask("() => scrollY"), before)
+            expect_equal(reader.scroll_y(), before)
 
 
 def change_the_octave_above_the_tallest_staves(reader):
     reader.ask("choose", "I play", "Piccolo")
     reader.ask("choose", "The part says", "Baritone Saxophone in E♭")
     for control in "Octave up", "Octave down", "Octave down":
-        reader.scroll_to(control, 0.1)
-        reader.watch(control)
-        reader.click(control)
-        reader.expect_still("when it was pressed")
+        reader.scroll_to(control, 80)
+        click_in_place(reader, control)
     assert ": D2 " in reader.ask("it => find(it).ariaLabel", "#part-needed .staff")
-
-
-def bring_into_view(reader, control):
-    if not 10 < reader.ask("middle", control)[1] < 790:
-        reader.scroll_to(control)
 
 
 def use_anything_anywhere(reader):
@@ -162,7 +152,7 @@ def use_anything_anywhere(reader):
     choose = random.Random(f"{reader.size} {reader.has_anchoring}")
     for _ in range(16):
         line = "#line-" + choose.choice(["concert", "flute", "clarinet", "horn", "saxophone"])
-        reader.scroll_to(f"{line} .lines", choose.uniform(0.25, 0.75))
+        reader.scroll_to(f"{line} .lines", choose.uniform(200, 600))
         if choose.random() < 0.5:
             note = f"{line} .handle:nth-of-type({choose.randint(1, 13)})"
             reader.watch(f"{line} .lines")
@@ -174,11 +164,7 @@ def use_anything_anywhere(reader):
                 reader.expect_still(f"while {note} was dragged")
             reader.expect_still(f"when {note} was let go")
         else:
-            control = choose.choice(reader.ask("enabledIn", "#score .controls"))
-            bring_into_view(reader, control)
-            reader.watch(control)
-            reader.click(control)
-            reader.expect_still("when it was pressed")
+            click_in_place(reader, choose.choice(reader.ask("enabledIn", "#score .controls")))
         for keys in "Ctrl+z", "Ctrl+Shift+z":
             reader.press(keys)
             reader.expect_still(f"after {keys}")
@@ -187,12 +173,12 @@ def use_anything_anywhere(reader):
 CASES = [
     drag_a_note_away_and_back,
     step_a_note_and_undo,
-    press_the_controls,
+    click_the_controls,
     step_down_by_semitones,
     undo_and_redo_by_button,
     scroll_after_a_press,
-    press_at_the_foot_of_the_score,
-    press_what_the_window_cuts_off,
+    click_at_the_foot_of_the_score,
+    click_what_the_window_cuts_off,
     undo_with_nothing_focused,
     undo_from_another_chapter,
     change_the_octave_above_the_tallest_staves,

@@ -16,9 +16,12 @@ HELPERS = """
     return [x + width / 2, y + height / 2]
   }
 
-  // Something that sticks to the window takes several goes.
-  const bringEdgeTo = async (target, side, y) => {
-    for (let i = 0; i < 100 && Math.abs(box(target)[side] - y) > 1; i++) scrollBy(0, box(target)[side] - y)
+  // The page scrolls by whole pixels, so any fraction is made up with padding above the essay.
+  const bringTo = async (target, y, side) => {
+    const distance = () => (side == "middle" ? middle(target)[1] : box(target)[side]) - y
+    document.body.style.paddingTop = 0
+    document.body.style.paddingTop = `${Math.ceil(distance()) - distance()}px`
+    scrollBy(0, Math.round(distance()))
     await frames(2)
   }
 
@@ -62,10 +65,15 @@ class Reader:
             width=width, height=height, deviceScaleFactor=1, mobile=False,
         )
 
-    def scroll_to(self, target, share=0.5):
-        """Brings the target this far down the window, unless it sticks to the window first."""
-        self.ask("(it, share) => scrollBy(0, middle(it)[1] - share * innerHeight)", target, share)
-        self.ask("frames", 2)
+    def edge(self, target, side):
+        return self.ask("(it, side) => box(it)[side]", target, side)
+
+    def scroll_y(self):
+        return self.ask("() => scrollY")
+
+    def scroll_to(self, target, y=400, side="middle"):
+        """Brings the target's top, middle or bottom to `y`, unless it sticks to the window first."""
+        self.ask("bringTo", target, y, side)
 
     def mouse(self, kind, x, y, **more):
         self.page.call("Input.dispatchMouseEvent", type=kind, x=x, y=y, **more)
@@ -76,6 +84,12 @@ class Reader:
     def click_at(self, x, y):
         for kind in "mousePressed", "mouseReleased":
             self.mouse(kind, x, y, button="left", clickCount=1)
+        self.ask("frames", 2)
+
+    def find_and_click(self, *targets):
+        for target in targets:
+            self.scroll_to(target)
+            self.click(target)
 
     def press(self, keys):
         modifiers = 2 * ("Ctrl+" in keys) + 8 * ("Shift+" in keys)

@@ -58,7 +58,7 @@
     await nextFrame()
   }
 
-  async function press(label) {
+  async function use(label) {
     // A label such as "I play: Oboe" picks an option.
     if (label.includes(": ")) return choose(...label.split(": "))
     const found = controls().filter(control => labelOf(control) == label)
@@ -91,7 +91,7 @@
     takeOverClock()
     async function catchUp(time) {
       await runTimersUntil(1000 * time)
-      while (presses.length > 0 && presses[0][0] <= time) await press(presses.shift()[1])
+      while (presses.length > 0 && presses[0][0] <= time) await use(presses.shift()[1])
     }
 
     await catchUp(0)
