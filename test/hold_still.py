@@ -5,7 +5,6 @@ This is a script because a page test can't turn the browser's scroll anchoring o
 """
 import random
 import sys
-import time
 
 sys.dont_write_bytecode = True
 
@@ -83,15 +82,6 @@ def undo_and_redo_by_button(reader):
     for control, first_notes in ("Undo", ["C♯4", "C4", "D4"]), ("Redo", ["C4", "C♯4", "C♯3"]):
         reader.scroll_to(control)
         expect_equal(click_in_place(reader, control, times=3), first_notes)
-
-
-def scroll_after_a_press(reader):
-    reader.find_and_click("G♯ minor")
-    before = reader.scroll_y()
-    reader.mouse("mouseWheel", 100, 400, deltaX=0, deltaY=300)
-    reader.ask("scrolledTo", before + 300)
-    time.sleep(1)
-    expect_equal(reader.scroll_y() - before, 300)
 
 
 def click_at_the_foot_of_the_score(reader):
@@ -176,7 +166,6 @@ CASES = [
     click_the_controls,
     step_down_by_semitones,
     undo_and_redo_by_button,
-    scroll_after_a_press,
     click_at_the_foot_of_the_score,
     click_what_the_window_cuts_off,
     undo_with_nothing_focused,

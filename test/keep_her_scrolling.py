@@ -1,10 +1,11 @@
 #!/usr/bin/env python3
-"""Checks that a press in the score never undoes the reader's scrolling, where its controls stick."""
+"""Checks that a click in the score never undoes the reader's scrolling, even where its controls stick."""
 import sys
+import time
 
 sys.dont_write_bytecode = True
 
-from reader import DESKTOP
+from reader import DESKTOP, PHONE
 from visits import Visit, expect_equal, run_and_exit
 
 HEAR, CONTROLS, STAVES = "Hear all four parts", "#score .controls", "#score .staves"
@@ -15,9 +16,17 @@ STUCK = 16
 
 def wheel(reader, pixels):
     wanted = reader.scroll_y() + pixels
-    reader.mouse("mouseWheel", 600, 400, deltaX=0, deltaY=pixels)
+    reader.mouse("mouseWheel", reader.size[0] / 2, 400, deltaX=0, deltaY=pixels)
     reader.ask("scrolledTo", wanted)
     expect_equal(reader.scroll_y(), wanted)
+
+
+def click_and_wheel_away(reader):
+    reader.find_and_click("G♯ minor")
+    before = reader.scroll_y()
+    wheel(reader, 300)
+    time.sleep(1)
+    expect_equal(reader.scroll_y(), before + 300)
 
 
 def click_wheel_and_click_again(reader, controls, offset):
@@ -80,6 +89,8 @@ def click_stuck_controls(reader, arrive):
 
 
 def visits_for(has_anchoring):
+    for size in PHONE, DESKTOP:
+        yield Visit(click_and_wheel_away, size=size, has_anchoring=has_anchoring)
     for size, controls in (DESKTOP, ["Octave down", "Semitone down"]), ((1024, 768), ["Octave down"]):
         for offset in -1, 0, 1:
             yield Visit(click_wheel_and_click_again, controls, offset, size=size, has_anchoring=has_anchoring)

@@ -1,4 +1,5 @@
 // The staff that the reader is working on in the score stays where it is in the window.
+// test/hold_still.py has the cases that need every frame watched, or scroll anchoring turned off.
 import test_tabs { BrowserTab, css, open_tab }
 import ./helpers/page { pitch_of, score_note, warnings_in }
 import ./sound/listening { QuietSpeaker }
@@ -28,46 +29,6 @@ fn expect_still(tab: BrowserTab, line: Str, before: [F64]) {
 // Carries the note that's held to this many lines and spaces above the staff's top line.
 fn carry_to(tab: BrowserTab, line: Str, steps: Int) {
   tab.point_at(css("#line-{line} .staff"), 300.0, -5.0 * F64(steps))
-}
-
-test "a note that's dragged out of range can be picked up again where it was left" {
-  note = "Alto Saxophone in E♭, note 5"
-  tab = open_at(note)
-  before = lines_of(tab, "saxophone")
-  handle = tab.bounding_box(note)
-  step = (before[1] - before[0]) / 2.0
-
-  tab.pointer_down()
-  tab.point_at(note, handle.width / 2.0, handle.height / 2.0 - 10.0 * step)
-  tab.pointer_up()
-  expect_still(tab, "saxophone", before)
-  expect warnings_in(tab, "#score") == [
-    "Too high for the horn: A6 (note 5). Its highest written note is C6.",
-    "Too high for the saxophone: B6 (note 5). Its highest written note is F6.",
-  ]
-
-  tab.pointer_down()
-  carry_to(tab, "saxophone", 0)
-  tab.pointer_up()
-  expect pitch_of(tab, note) == "F♯5" and warnings_in(tab, "#score").is_empty()
-  expect_still(tab, "saxophone", before)
-}
-
-test "the arrow keys and Ctrl+Z leave the horn's staff where it is" {
-  note = "Horn in F, note 1"
-  tab = open_at(note)
-  before = lines_of(tab, "horn")
-
-  tab.click(note)
-  for _ in 0..2 { tab.press("down") }
-  expect pitch_of(tab, note) == "F4"
-  expect warnings_in(tab, "#score")
-    == ["Too low for the flute: B♭3 (note 1). Its lowest written note is C4."]
-  expect_still(tab, "horn", before)
-
-  tab.press("ctrl+z")
-  expect pitch_of(tab, note) == "G4" and warnings_in(tab, "#score").is_empty()
-  expect_still(tab, "horn", before)
 }
 
 type Ending = let_go | escape | undo | arrow_key
