@@ -97,6 +97,10 @@ def browser_for(site):
     if program is None:
         raise RuntimeError("Chromium isn't on PATH, or named by CHROME_PATH")
     flags = ["--headless", "--remote-debugging-pipe", "--disable-background-networking"]
+
+    # Chromium would guess where a finger is at each frame, and on a busy machine that loses some of
+    # a swipe for good.
+    flags.append("--disable-features=ResamplingScrollEvents")
     if os.environ.get("STET_NO_BROWSER_SANDBOX") == "1":
         flags.append("--no-sandbox")
 

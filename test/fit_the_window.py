@@ -82,10 +82,7 @@ WIDTHS += [640, 641, 700, 701, 721, 788, 800, 801, 876, 900, 901, 1024, 1200, 13
 
 def fit_every_width(reader, prepare, pointer):
     prepare(reader)
-
-    # A touch screen has larger buttons, and a mouse has a scroll bar.
-    reader.page.call("Emulation.setTouchEmulationEnabled", enabled=pointer == "touch")
-    reader.page.call("Emulation.setScrollbarsHidden", hidden=pointer == "touch")
+    reader.use_a_touch_screen(pointer == "touch")
     misfits = []
     for font, narrowest in NARROWEST.items():
         reader.page.call("Page.setFontSizes", fontSizes={"standard": font})

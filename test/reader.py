@@ -1,6 +1,7 @@
 """A reader with a mouse, a finger and a keyboard, in a browser that may have no scroll anchoring."""
 import contextlib
 import json
+import time
 
 PHONE, DESKTOP = (390, 800), (1280, 800)
 
@@ -65,6 +66,11 @@ class Reader:
             width=width, height=height, deviceScaleFactor=1, mobile=False,
         )
 
+    def use_a_touch_screen(self, has_one):
+        """A touch screen has larger buttons, and a mouse has a scroll bar."""
+        self.page.call("Emulation.setTouchEmulationEnabled", enabled=has_one)
+        self.page.call("Emulation.setScrollbarsHidden", hidden=has_one)
+
     def edge(self, target, side):
         return self.ask("(it, side) => box(it)[side]", target, side)
 
@@ -105,6 +111,17 @@ class Reader:
         self.touch("touchStart", {"x": x, "y": y})
         self.touch("touchEnd")
         self.ask("frames", 2)
+
+    def swipe(self, target, up, right):
+        x, y = self.ask("middle", target)
+        self.touch("touchStart", {"x": x, "y": y})
+        for step in range(1, 9):
+            self.touch("touchMove", {"x": x + right * step / 8, "y": y - up * step / 8})
+
+        # Without a pause it would be a flick, and the page would go on scrolling.
+        time.sleep(0.2)
+        self.touch("touchEnd")
+        self.ask("frames", 3)
 
     @contextlib.contextmanager
     def dragging(self, x, y, to_y, by_finger=False):
