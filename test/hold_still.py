@@ -147,10 +147,11 @@ def use_anything_anywhere(reader):
             note = f"{line} .handle:nth-of-type({choose.randint(1, 13)})"
             reader.watch(f"{line} .lines")
             x, y = reader.ask("middle", note)
-            to_y, by_finger = y + choose.randint(-70, 70), choose.random() < 0.5
-            if by_finger:
+            to_y = y + choose.randint(-70, 70)
+            pointer = "finger" if choose.random() < 0.5 else "mouse"
+            if pointer == "finger":
                 reader.tap(note)
-            with reader.dragging(x, y, to_y, by_finger):
+            with reader.dragging(x, y, to_y, pointer):
                 reader.expect_still(f"while {note} was dragged")
             reader.expect_still(f"when {note} was let go")
         else:

@@ -1,4 +1,4 @@
-"""A reader with a mouse, a finger and a keyboard, in a browser that may have no scroll anchoring."""
+"""A reader with a mouse, a pen, a finger and keys, in a browser that may have no scroll anchoring."""
 import contextlib
 import json
 import time
@@ -124,17 +124,18 @@ class Reader:
         self.ask("frames", 3)
 
     @contextlib.contextmanager
-    def dragging(self, x, y, to_y, by_finger=False):
-        if by_finger:
+    def dragging(self, x, y, to_y, pointer="mouse", button="left"):
+        if pointer == "finger":
             self.touch("touchStart", {"x": x, "y": y})
             self.touch("touchMove", {"x": x, "y": to_y})
             yield
             self.touch("touchEnd")
         else:
-            self.mouse("mousePressed", x, y, button="left", clickCount=1)
-            self.mouse("mouseMoved", x, to_y, button="left")
+            held = {"pointerType": pointer, "button": button}
+            self.mouse("mousePressed", x, y, clickCount=1, **held)
+            self.mouse("mouseMoved", x, to_y, **held)
             yield
-            self.mouse("mouseReleased", x, to_y, button="left", clickCount=1)
+            self.mouse("mouseReleased", x, to_y, clickCount=1, **held)
 
     def watch(self, target):
         self.ask("watch", target)

@@ -1,24 +1,56 @@
 #!/usr/bin/env python3
-"""Checks that the built page follows a finger that swipes from one of the score's notes.
+"""Uses the built score's notes with a pen, the mouse's right button and a finger that swipes.
 
-This is a script because a page test can't stop Chromium from resampling a finger's moves. What a
-swipe leaves alone is in site/src/swiping.tests.
+This is a script because a page test can't drag with the first two, or stop Chromium from resampling
+a finger's moves. What a swipe leaves alone is in site/src/swiping.tests.
 """
 import sys
 
 sys.dont_write_bytecode = True
 
 from reader import PHONE
-from visits import Visit, run_and_exit
+from visits import Visit, expect_equal, run_and_exit
 
 LINES = ["concert", "flute", "clarinet", "horn", "saxophone"]
 
 # How far up and how far right.
 SWIPES = [(120, 0), (-120, 0), (40, 20), (0, -40), (-40, 0)]
 
+# Notes down each tone's MIDI number. An oscillator that's too slow to hear is a vibrato.
+LISTEN = """() => {
+  window.tones = []
+  OscillatorNode.prototype.stop = () => {}
+  OscillatorNode.prototype.start = function () {
+    const hertz = this.frequency.value
+    if (hertz > 20) tones.push(Math.round(69 + 12 * Math.log2(hertz / 440)))
+  }
+}"""
+
 
 def note_on(line, number):
     return f"#line-{line} .handle:nth-of-type({number})"
+
+
+def drag_the_horns_note_8_up_two_steps(reader, **how):
+    """Returns the tones that were started, the selected note and the tune's note 8."""
+    reader.ask(LISTEN)
+    reader.scroll_to(note_on("horn", 8))
+    x, y = reader.ask("middle", note_on("horn", 8))
+    with reader.dragging(x, y, y - 2 * reader.edge("#line-horn .lines", "height") / 8, **how):
+        reader.ask("frames", 2)
+    reader.ask("frames", 2)
+    selected = reader.ask("() => find('#editor .selected').ariaLabel")
+    return reader.ask("() => tones"), selected, reader.pitch("#tune-7")
+
+
+def drag_with_the_right_button(reader):
+    outcome = drag_the_horns_note_8_up_two_steps(reader, button="right")
+    expect_equal(outcome, ([], "Your tune, note 1", "G♯4"))
+
+
+def drag_with_a_pen_and_no_tap(reader):
+    outcome = drag_the_horns_note_8_up_two_steps(reader, pointer="pen")
+    expect_equal(outcome, ([68, 70], "Your tune, note 8", "B♭4"))
 
 
 def expect_to_follow(reader, line, number, up, right=0):
@@ -51,4 +83,6 @@ def swipe_from_every_note_but_the_selected_one(reader, line):
 run_and_exit([
     *(Visit(swipe_from_every_note_but_the_selected_one, line, size=PHONE) for line in LINES),
     Visit(swipe_from_the_clarinets_note_8, size=PHONE),
+    Visit(drag_with_the_right_button),
+    Visit(drag_with_a_pen_and_no_tap),
 ])

@@ -1,6 +1,7 @@
 // The second chapter and the score each have an Undo and a Redo, and they share one history.
 import test_tabs { BrowserTab, css, open_tab }
-import ./helpers/page { pitch_of, redo_in, tune_note, undo_in }
+import ./helpers/page { keys_in, pitch_of, redo_in, respelling_switch, tune_note, undo_in }
+import ./music/instrument { quartet }
 import ./sound/listening { QuietSpeaker }
 import ./sound/synthesizer { Speaker }
 
@@ -44,4 +45,27 @@ test "either chapter's buttons undo and redo what was done in the other" {
     expect pitch_of(tab, tune_note(1)) == note
     expect_enabled(tab, can_undo, can_redo)
   }
+}
+
+test "Undo takes back only the tune, and a new change leaves nothing to redo" {
+  tab = open_tab("/")
+  for button in [
+    "G♯ minor",
+    respelling_switch,
+    "Transposed back",
+    "“Somebody dropped the folders.”",
+  ] {
+    tab.click(button)
+  }
+
+  tab.click(undo_in(each("#editor", "#score")))
+  expect keys_in(tab, "#score") == List.filled(5, "D minor, 1 flat")
+  expect not tab.is_checked(respelling_switch)
+  expect tab.attribute("Transposed back", "aria-pressed") == "true"
+  expect quartet.map(player => tab.value("The part on the {player.name}’s stand"))
+    == ["clarinet", "flute", "saxophone", "horn"]
+  expect_enabled(tab, false, true)
+
+  tab.click("Semitone up")
+  expect_enabled(tab, true, false)
 }

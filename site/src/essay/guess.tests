@@ -1,6 +1,6 @@
 import test_tabs { BrowserTab, css, open_tab }
 import ../helpers/notes_from_layout { played }
-import ../helpers/page { warnings_in }
+import ../helpers/page { respelling_switch, warnings_in }
 import ../helpers/signs_from_markup { read_staff }
 import ../sound/listening { QuietSpeaker, last_heard }
 import ../sound/synthesizer { Speaker }
@@ -87,11 +87,16 @@ test "each player keeps her own guess, even when the tune changes" {
   expect verdict(tab).ends_with("You’ve written all four.") and tab.count(css(".tick")) == 4
 }
 
-test "a guess that lands in an awkward key is respelled, and says so" {
+test "a guess that lands in an awkward key is respelled whatever the switch says, and says so" {
   tab = open_tab("/")
+  tab.set_reduced_motion(true)
+  if each(false, true) { tab.click(respelling_switch) }
   slide(tab, "down", 6)
   expect tab.texts(css("#guess .distance")) == ["Down 6 semitones, in G♯ minor"]
-  expect tab.has_text(css("#guess .announcement"), "this is A♭ minor, with 7 flats")
+  expect played(tab, "#guess").starts_with("G♯3 ")
+  expect tab.texts(css("#guess .announcement")) == [
+    "Spelled by interval, this is A♭ minor, with 7 flats. It’s respelled here in G♯ minor, which sounds the same and has 5 sharps.",
+  ]
 }
 
 test "Escape in the middle of a drag brings back the guess and its verdict" {

@@ -1,6 +1,8 @@
-import test_tabs { BrowserTab, css, open_tab }
+import test_tabs { BrowserTab, css, open_tab, wait }
 import ../helpers/notes_from_layout { played }
-import ../helpers/page { keys_in, names_in, pitch_of, respelling_switch, warnings_in }
+import ../helpers/page {
+  keys_in, names_in, pitch_of, respelling_switch, tune_note, undo_in, warnings_in,
+}
 import ../helpers/signs_from_markup { read_staff }
 import ../sound/listening { QuietSpeaker, last_heard }
 import ../sound/synthesizer { Speaker }
@@ -125,6 +127,56 @@ test "Transposed back rings the horn's G5, since she reads it as D6" {
   expect tab.count(css("#score .stray")) == 1
   expect warnings_in(tab, "#score")
     == ["As written, too high for the horn: D6 (note 9). Its highest written note is C6."]
+}
+
+test "transposed back, respelling changes only a warning's names, and no part is announced" {
+  tab = open_tab("/")
+  tab.set_reduced_motion(true)
+  tab.type("Start from", "Twinkle, Twinkle, Little Star")
+  for button in ["C♯ major", "Octave up", "Transposed back"] { tab.click(button) }
+  for (fifth, sixth) in [("E♭6", "F6"), ("D♯6", "E♯6")] {
+    expect played(tab, "#line-horn") == "C♯5 C♯5 (G♯5) (G♯5) | (A♯5) (A♯5) (G♯5)-"
+    expect warnings_in(tab, "#line-horn") == [
+      "As written, too high for the horn: {fifth} (notes 3, 4 and 7), {sixth} (notes 5 and 6). Its highest written note is C6.",
+    ]
+    expect tab.count(css("#score .announcement")) == 1
+    expect tab.texts(css("#line-concert .announcement")) == [
+      "Spelled by interval, this is C♯ major, with 7 sharps. It would be simpler in D♭ major, which sounds the same and has 5 flats.",
+    ]
+    tab.click(respelling_switch)
+  }
+}
+
+test "the score plays on through Transposed back and the respelling switch, and Undo stops it" {
+  tab = open_tab("/")
+  tab.click("Semitone up")
+  tab.click("Hear all four parts")
+  silences = Speaker.silence.calls.size
+  wait(1s)
+  tab.click("Transposed back")
+  tab.click(respelling_switch)
+  expect Speaker.play.calls.size == 1 and Speaker.silence.calls.size == silences
+  expect tab.texts(css("#score .sounding .name")) == ["G♭", "G♭", "G♭", "G♭", "G♭"]
+
+  tab.click(undo_in("#score"))
+  expect Speaker.silence.calls.size == silences + 1 and tab.count(css(".sounding")) == 0
+}
+
+test "Space sounds a note and changes nothing, and the down arrow stops an octave below the keynote" {
+  note = "Horn in F, note 1"
+  tab = open_tab("/")
+  tab.hover(note)
+  tab.focus(note)
+  before = tab.bounding_box(note).y
+  tab.press("space")
+  expect last_heard(:wind(:horn)) == [62] and tab.is_disabled(undo_in("#score"))
+  wait(1s)
+  expect tab.bounding_box(note).y == before
+
+  for _ in 0..10 { tab.press("down") }
+  expect pitch_of(tab, tune_note(1)) == "D3" and pitch_of(tab, note) == "A3"
+  for _ in 0..7 { tab.press("ctrl+z") }
+  expect pitch_of(tab, tune_note(1)) == "D4" and tab.is_disabled(undo_in("#score"))
 }
 
 test "moving a note in one part moves it in all of them" {
