@@ -128,11 +128,11 @@ pub view Rehearsal() {
 
 view MusicStand(player: Instrument) {
   live owner = owner_of_stand(player)
-  live error = part.error(player, @owner)
+  live distance = part.semitones_off(player, @owner)
   live page = first_bar(part_on_stand(player).page)
-  live tilt = if @error == 0 { 0.0 } else { -1.5 }
+  live tilt = if @distance == 0 { 0.0 } else { -1.5 }
 
-  <div id="stand-{player.name}" class="stand voice-{player.name}" class.misled={@error != 0}>
+  <div id="stand-{player.name}" class="stand voice-{player.name}" class.misled={@distance != 0}>
     <div class="player"><Portrait of={player}/>{player.family.title}</div>
     <div class="page voice-{@owner.name}" style.rotate="{@tilt}deg">
       <select
@@ -153,7 +153,7 @@ view MusicStand(player: Instrument) {
       />
     </div>
     <p class="result">
-      if @error == 0 { "Sounds right" } else { "Sounds {wording.miss(@error)}" }
+      if @distance == 0 { "Sounds right" } else { "Sounds {wording.miss(@distance)}" }
     </p>
   </div>
 }

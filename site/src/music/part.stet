@@ -81,37 +81,21 @@ pub proof fn written_by_interval(player: Instrument, concert: Melody, spelling: 
 
 pub fn Part.transposed_back(self) -> Melody { @page.transposed(@interval.reversed()) }
 
-// Each player sounds the melody itself, in the same octave and rhythm, however the part is spelled.
-pub proof fn sounds_the_melody(player: Instrument, concert: Melody, spelling: Spelling) {
-  spec heard = player.plays(written_for(player, concert, spelling).page)
-  claim heard.notes.size == concert.notes.size
-  claim every i, note in concert.notes {
-    heard.notes[i].pitch.height() == note.pitch.height() and heard.notes[i].beats == note.beats
-  }
-}
-
 // The key and every note come back as they were spelled, even from a part that was respelled.
 pub proof fn there_and_back(player: Instrument, concert: Melody, spelling: Spelling) {
   claim written_for(player, concert, spelling).transposed_back() == concert
 }
 
-// Whoever is handed another instrument's part is out by the same distance on every note. In the
-// quartet that's never zero, though a trumpet, say, can read a clarinet's part.
-pub proof fn wrong_parts_clash(
-  player: Instrument,
-  owner: Instrument,
-  concert: Melody,
-  spelling: Spelling,
-) {
-  spec heard = player.plays(written_for(owner, concert, spelling).page)
-  claim every i, note in concert.notes {
-    heard.notes[i].pitch.height() - note.pitch.height() == error(player, owner)
-  }
-
-  claim if quartet.has(player) and quartet.has(owner) {
-    (error(player, owner) == 0) == (player == owner)
-  }
+// How many semitones too high a player sounds from the part that was written for `owner`. That she
+// does, on every note, is proved by `wrong_parts_keep_time` in sound/tones.stet.
+pub fn semitones_off(player: Instrument, owner: Instrument) -> Int {
+  owner.written_up - player.written_up
 }
 
-// How many semitones too high a player sounds from the part that was written for `owner`.
-pub fn error(player: Instrument, owner: Instrument) -> Int { owner.written_up - player.written_up }
+// None of the essay's four players can use another's part, though a trumpet, say, can use a
+// clarinet's.
+pub proof fn quartet_shares_no_part(player: Instrument, owner: Instrument) {
+  claim if quartet.has(player) and quartet.has(owner) {
+    (semitones_off(player, owner) == 0) == (player == owner)
+  }
+}

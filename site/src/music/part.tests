@@ -36,4 +36,4 @@ test "six sharps are left alone" {
   expect summary(part) == "F♯ major: F♯4" and part.equivalents is none
 }
 
-expect error(:saxophone, :clarinet) == -7 and error(:flute, :clarinet) == 2
+expect semitones_off(:saxophone, :clarinet) == -7 and semitones_off(:flute, :clarinet) == 2

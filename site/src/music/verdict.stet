@@ -12,20 +12,22 @@ pub type Verdict = wrong_key(semitones: Int) | wrong_octave(octaves: Octaves) | 
 // Respelling a part changes neither its sound nor which notes are in range.
 pub fn on_part(player: Instrument, owner: Instrument, concert: Melody) -> Verdict {
   claim (result == :yes)
-    == (part.error(player, owner) == 0 and every note in concert.notes {
+    == (part.semitones_off(player, owner) == 0 and every note in concert.notes {
       player.lowest.height() <= note.pitch.height() + owner.written_up <= player.highest.height()
     })
 
-  error = part.error(player, owner)
-  if error % 12 != 0 { return :wrong_key(error) }
-  if error != 0 { return :wrong_octave(error / 12) }
+  distance = part.semitones_off(player, owner)
+  if distance % 12 != 0 { return :wrong_key(distance) }
+  if distance != 0 { return :wrong_octave(distance / 12) }
   page = part.written_for(owner, concert, :strict).page
   if player.strays(page).is_empty() { :yes } else { :out_of_range }
 }
 
 // The parts that this player sounds at pitch, whatever the tune.
 pub fn parts_at_pitch(player: Instrument) -> List<Instrument> {
-  claim every owner: Instrument { result.has(owner) == (part.error(player, owner) == 0) }
+  claim every owner: Instrument {
+    result.has(owner) == (part.semitones_off(player, owner) == 0)
+  }
 
   Instrument.all.filter(owner => owner.written_up == player.written_up)
 }

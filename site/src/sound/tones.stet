@@ -40,6 +40,7 @@ spec fn follows(tones: [Tone], voice: Voice, concert: Melody, semitones: Int) ->
   }
 }
 
+// Each player sounds the melody itself, in the same octave and rhythm, however the part is spelled.
 pub proof fn correct_parts_agree(player: Instrument, concert: Melody, spelling: Spelling) {
   spec page = part.written_for(player, concert, spelling).page
   claim follows(Stand { voice: :wind(player), page }.tones(), :wind(player), concert, 0)
@@ -58,7 +59,7 @@ pub proof fn wrong_parts_keep_time(
   spelling: Spelling,
 ) {
   spec stand = Stand { voice: :wind(player), page: part.written_for(owner, concert, spelling).page }
-  claim follows(stand.tones(), :wind(player), concert, part.error(player, owner))
+  claim follows(stand.tones(), :wind(player), concert, part.semitones_off(player, owner))
 }
 
 // She's told Yes exactly when she'd sound every note at its own pitch and octave, within her
@@ -80,7 +81,7 @@ pub proof fn yes_means_the_tune(
     }
 
   // If the part is off at all, its first note shows it.
-  prove heard[0].height == concert.notes[0].pitch.height() + part.error(player, owner)
+  prove heard[0].height == concert.notes[0].pitch.height() + part.semitones_off(player, owner)
   prove every i, note in concert.notes {
     page.notes[i].pitch.height() == note.pitch.height() + owner.written_up
   }
