@@ -1,6 +1,7 @@
 // The last chapter, which says whether a part will do and states each instrument's range.
 import fields
 import extra/data_table
+import ./colors { color_of }
 import ./portraits { Portrait }
 import ../music/instrument { Instrument }
 import ../music/pitch { Pitch }
@@ -60,7 +61,7 @@ pub view BuyingGuide() {
       <data_table.Table table={@guide} label="Which part to buy" cards={false} class="facts">
         view cell(advice, field) {
           if field == "player" {
-            <span class="player voice-{advice.player.family.name}">
+            <span class="player {color_of(advice.player)}">
               <Portrait of={advice.player}/>{advice.player.part_name}
             </span>
           } else {

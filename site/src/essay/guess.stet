@@ -10,6 +10,7 @@ import ../music/part { Part }
 import ../sound/playback
 import ../sound/tones { Stand }
 import ./chapter { Chapter }
+import ./colors { color_of }
 import ./draft
 import ./portraits { Portrait }
 import ./remarks { Remarks }
@@ -120,7 +121,7 @@ pub view Guessing() {
       "will sound it at concert pitch. It leaves a pale copy where it began. Then check your guess by ear, "
       "with a piano playing the real thing."
     </p>
-    <figure id="guess" class="sheet voice-{@player.name}">
+    <figure id="guess" class="sheet {color_of(@player)}">
       <tabs.Tabs
         id="guesses"
         class="players"
@@ -130,7 +131,7 @@ pub view Guessing() {
         on.select={turn_to(value)}
       >
         view label(who) {
-          <span class="player voice-{who.name}">
+          <span class="player {color_of(who)}">
             <Portrait of={who}/>
             <span>
               {who.family.title} if is_solved(who) {
@@ -149,7 +150,7 @@ pub view Guessing() {
         <p role="status"><Verdict/></p>
         if is_solved(@player) and @next_unsolved is some(next) {
           <button type="button" on.click={turn_to(next)}>
-            "Try the {next.name}"<Icon name={icons.arrow_right}/>
+            "Try the {next.short_name}"<Icon name={icons.arrow_right}/>
           </button>
         }
       </figcaption>
@@ -240,16 +241,16 @@ view Verdict() {
   live wanted = draft.settled.notes[0].pitch.full_name()
 
   if not @guess.is_checked {
-    "Your tune starts on {@wanted}. What must the {@player.name} read to sound that?"
+    "Your tune starts on {@wanted}. What must the {@player.short_name} read to sound that?"
   } else if @miss != 0 {
     <b class="wrong">"That’s {wording.miss(@miss)}."</b>
-    " The {@player.name} reads {@read} and sounds {@heard}, but your tune starts on {@wanted}."
+    " The {@player.short_name} reads {@read} and sounds {@heard}, but your tune starts on {@wanted}."
   } else {
     <b class="right">"That’s the part."</b>
     if @player.written_up == 0 {
       " It was a trick question: the flute sounds just what it reads."
     } else {
-      " The {@player.name} sounds {interval.usual_name(@player.written_up)} low, so it reads that much higher."
+      " The {@player.short_name} sounds {interval.usual_name(@player.written_up)} low, so it reads that much higher."
     }
     if @next_unsolved is none { " You’ve written all four." }
   }

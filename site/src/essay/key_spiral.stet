@@ -4,6 +4,7 @@ import math { tau }
 import ../music/instrument { quartet }
 import ../music/key { Key }
 import ../music/tune { Signature }
+import ./colors { color_of }
 import ./draft
 
 const flattest = -7
@@ -33,7 +34,7 @@ pub view KeySpiral() {
     for fifths in flattest..=sharpest { <Stop at={Key { ..@current, fifths }}/> }
     for player in quartet {
       (x, y) = place_of(F64(draft.part_for(player).page.key.fifths))
-      <span class="ring voice-{player.name}" style.left="{x}%" style.top="{y}%"></span>
+      <span class="ring {color_of(player)}" style.left="{x}%" style.top="{y}%"></span>
     }
   </div>
 }

@@ -7,6 +7,7 @@ import ../music/pitch { Letter, Pitch }
 import ../sound/playback { PlayButton }
 import ../sound/tones { Stand }
 import ./chapter { Chapter }
+import ./colors { color_of }
 import ./portraits { Portrait }
 
 table Request | label: Str          | outcome: Str {
@@ -95,9 +96,9 @@ view Lane(player: Instrument) {
 
   <button
     type="button"
-    class="plain lane voice-{player.name}"
+    class="plain lane {color_of(player)}"
     class.lit={playback.position_in([:chord, :one_note(player)]) is not none}
-    aria-label="The {player.name} reads {@written.name()} and sounds {@heard.name()}"
+    aria-label="The {player.short_name} reads {@written.name()} and sounds {@heard.name()}"
     on.click={playback.play(:one_note(player), [stand_for(player)])}
   >
     <span class="player"><Portrait of={player}/>{player.family.title}</span>

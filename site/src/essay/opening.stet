@@ -8,6 +8,7 @@ import ../music/part
 import ../music/songbook { Song }
 import ../sound/playback { PlayButton }
 import ../sound/tones { Stand }
+import ./colors { color_of }
 import ./portraits { Portrait }
 import ./screen
 
@@ -93,7 +94,7 @@ pub view Opening() {
     <Heard/>
     <figcaption>
       <p role="status">
-        "The {@player.name} reads it in " <b>{page_for(@player).key.name()}</b> ". You hear "
+        "The {@player.short_name} reads it in " <b>{page_for(@player).key.name()}</b> ". You hear "
         <b>{@player.plays(page_for(@player)).key.name()}</b> "."
       </p>
       <PlayButton
@@ -110,8 +111,8 @@ pub view Opening() {
 view Row(reader: Instrument) {
   <button
     type="button"
-    class="plain line voice-{reader.name}"
-    aria-label="Move the melody to the {reader.name}"
+    class="plain line {color_of(reader)}"
+    aria-label="Move the melody to the {reader.short_name}"
     on.click={land_on(reader.seat())}
   >
     <span class="player"><Portrait of={reader}/>{reader.family.title}</span>
@@ -134,7 +135,7 @@ live sounding = playback.position_in([:opening, :opening_quartet])
 
 view Card() {
   <div
-    class="melody-card voice-{@player.name}"
+    class="melody-card {color_of(@player)}"
     class.held={@grip is not none}
     style.top="{@row * 25.0}%"
     role="slider"

@@ -5,6 +5,7 @@ import ../music/instrument { Instrument }
 import ../music/verdict
 import ../sound/playback { Cue, PlayButton }
 import ../sound/tones { Stand }
+import ./colors { color_of }
 import ./draft
 import ./portraits { Portrait }
 import ./remarks { Remarks }
@@ -67,7 +68,7 @@ pub view PartCheck() {
 }
 
 view Choice(label: Str, chosen: Instrument, on.choose: Instrument) {
-  <div class="choice voice-{chosen.family.name}">
+  <div class="choice {color_of(chosen)}">
     <Portrait of={chosen}/>
     <label>
       {label}
@@ -84,7 +85,7 @@ view PartLine(id: HtmlName, title: Str, written_for: Instrument, cue: Cue) {
   live page = @reading.page
   live frame = layout.frame_for([@page], screen.staff_width(@signature_room), @signature_room)
 
-  <div id={id} class="line voice-{written_for.family.name}">
+  <div id={id} class="line {color_of(written_for)}">
     <div class="heading">
       <p>
         <b>{title}</b>

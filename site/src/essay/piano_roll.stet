@@ -2,6 +2,7 @@
 import ../music/melody { Melody }
 import ../music/pitch { Pitch }
 import ../sound/tones { Stand, Tone }
+import ./colors { color_of }
 
 const row_height = 10
 const fewest_rows = 18
@@ -70,7 +71,7 @@ pub view PianoRoll(wanted: Melody, stands: List<Stand>, sounding: Int?, width: I
       thickness = F64(row_height) / F64(sharing.size)
       y = F64(@rows.top_of(tone.height)) + thickness * F64(sharing.find(tone) else 0)
       <rect
-        class="tone voice-{player.name}"
+        class="tone {color_of(player)}"
         x={left_of(tone)}
         width={width_of(tone)}
         height={thickness}

@@ -7,6 +7,7 @@ import ../music/part { Part }
 import ../sound/playback { PlayButton }
 import ../sound/tones { Stand }
 import ./chapter { Chapter }
+import ./colors { color_of }
 import ./draft
 import ./piano_roll { PianoRoll }
 import ./portraits { Portrait }
@@ -59,7 +60,7 @@ fn hand(player: Instrument, owner: Instrument) {
 live outcome = if @misled.is_empty() {
   "Four different pages, and one sound."
 } else {
-  who = wording.listed(@misled.map(player => "the {player.name}"))
+  who = wording.listed(@misled.map(player => "the {player.short_name}"))
   "Nobody misreads a note, yet every note from {who} is wrong."
 }
 
@@ -132,11 +133,11 @@ view MusicStand(player: Instrument) {
   live page = first_bar(part_on_stand(player).page)
   live tilt = if @distance == 0 { 0.0 } else { -1.5 }
 
-  <div id="stand-{player.name}" class="stand voice-{player.name}" class.misled={@distance != 0}>
+  <div id="stand-{player.name}" class="stand {color_of(player)}" class.misled={@distance != 0}>
     <div class="player"><Portrait of={player}/>{player.family.title}</div>
-    <div class="page voice-{@owner.name}" style.rotate="{@tilt}deg">
+    <div class="page {color_of(@owner)}" style.rotate="{@tilt}deg">
       <select
-        aria-label="The part on the {player.name}’s stand"
+        aria-label="The part on the {player.short_name}’s stand"
         value={@owner}
         on.change={hand(player, value)}
       >

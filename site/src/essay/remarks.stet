@@ -32,7 +32,7 @@ pub view RangeWarnings(
 ) {
   for text in wording.range_warnings(
     player,
-    called else player.name,
+    called else player.short_name,
     page,
     says_as_written: says_as_written,
   ) {

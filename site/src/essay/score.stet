@@ -11,6 +11,7 @@ import ../music/tune { Direction, Octave }
 import ../sound/playback { PlayButton }
 import ../sound/tones { Voice }
 import ./chapter { Chapter }
+import ./colors { color_of }
 import ./draft
 import ./key_spiral { KeySpiral }
 import ./note_handles { NoteHandles }
@@ -168,7 +169,7 @@ view PartLine(player: Instrument) {
   // The remarks wait for the end of a drag, since a new one would push the staves below it down.
   live settled = draft.settled_part_for(player)
 
-  <Steady id="line-{player.name}" mark={middle_line} class="line voice-{player.name}">
+  <Steady id="line-{player.name}" mark={middle_line} class="line {color_of(player)}">
     <Heading name={player.part_name} page={shown(@written)} voice={:wind(player)}/>
     <Music
       id="part-{player.name}"

@@ -13,23 +13,24 @@ pub table Family | title: Str {
   saxophone      | "Saxophone"
 }
 
+// `short_name` is for the essay's sentences, and `part_name` is what's printed on a part.
 // `written_up` is how many semitones above its sound a part is written. The limits are written
 // pitches. They're a capable amateur's, and the page states them beside every warning. As in the
 // essay's words, a plain `clarinet` is the one in B♭, and a plain `saxophone` is the alto.
-pub table Instrument | family: Family | part_name: Str | written_up: Semitones | lowest: Pitch
-    | highest: Pitch {
-  piccolo         | :flute     | "Piccolo"                  | -12 | Pitch(:d, 4) | Pitch(:c, 7)
-  flute           | :flute     | "Flute"                    | 0   | Pitch(:c, 4) | Pitch(:c, 7)
-  oboe            | :oboe      | "Oboe"                     | 0   | b_flat_3     | Pitch(:f, 6)
-  e_flat_clarinet | :clarinet  | "Clarinet in E♭"           | -3  | Pitch(:e, 3) | Pitch(:g, 6)
-  clarinet        | :clarinet  | "Clarinet in B♭"           | 2   | Pitch(:e, 3) | Pitch(:g, 6)
-  a_clarinet      | :clarinet  | "Clarinet in A"            | 3   | Pitch(:e, 3) | Pitch(:g, 6)
-  trumpet         | :trumpet   | "Trumpet in B♭"            | 2   | f_sharp_3    | Pitch(:c, 6)
-  horn            | :horn      | "Horn in F"                | 7   | f_sharp_3    | Pitch(:c, 6)
-  soprano_sax     | :saxophone | "Soprano Saxophone in B♭"  | 2   | b_flat_3     | Pitch(:f, 6)
-  saxophone       | :saxophone | "Alto Saxophone in E♭"     | 9   | b_flat_3     | Pitch(:f, 6)
-  tenor_sax       | :saxophone | "Tenor Saxophone in B♭"    | 14  | b_flat_3     | Pitch(:f, 6)
-  baritone_sax    | :saxophone | "Baritone Saxophone in E♭" | 21  | Pitch(:a, 3) | Pitch(:f, 6)
+pub table Instrument | family: Family | short_name: Str | part_name: Str | written_up: Semitones
+    | lowest: Pitch | highest: Pitch {
+  piccolo         | :flute     | "piccolo"      | "Piccolo"                  | -12 | Pitch(:d, 4) | Pitch(:c, 7)
+  flute           | :flute     | "flute"        | "Flute"                    | 0   | Pitch(:c, 4) | Pitch(:c, 7)
+  oboe            | :oboe      | "oboe"         | "Oboe"                     | 0   | b_flat_3     | Pitch(:f, 6)
+  e_flat_clarinet | :clarinet  | "E♭ clarinet"  | "Clarinet in E♭"           | -3  | Pitch(:e, 3) | Pitch(:g, 6)
+  clarinet        | :clarinet  | "clarinet"     | "Clarinet in B♭"           | 2   | Pitch(:e, 3) | Pitch(:g, 6)
+  a_clarinet      | :clarinet  | "A clarinet"   | "Clarinet in A"            | 3   | Pitch(:e, 3) | Pitch(:g, 6)
+  trumpet         | :trumpet   | "trumpet"      | "Trumpet in B♭"            | 2   | f_sharp_3    | Pitch(:c, 6)
+  horn            | :horn      | "horn"         | "Horn in F"                | 7   | f_sharp_3    | Pitch(:c, 6)
+  soprano_sax     | :saxophone | "soprano sax"  | "Soprano Saxophone in B♭"  | 2   | b_flat_3     | Pitch(:f, 6)
+  saxophone       | :saxophone | "saxophone"    | "Alto Saxophone in E♭"     | 9   | b_flat_3     | Pitch(:f, 6)
+  tenor_sax       | :saxophone | "tenor sax"    | "Tenor Saxophone in B♭"    | 14  | b_flat_3     | Pitch(:f, 6)
+  baritone_sax    | :saxophone | "baritone sax" | "Baritone Saxophone in E♭" | 21  | Pitch(:a, 3) | Pitch(:f, 6)
 }
 
 const f_sharp_3 = Pitch(:f, 3, accidental: 1)
