@@ -144,7 +144,10 @@ pub view Guessing() {
       <tabs.Panel id="guesses">
         <Controls/>
         <SlidingStaff/>
-        <Remarks player={@player} reading={@guessed}/>
+        <Remarks
+          announcement={wording.announcement(@guessed)}
+          warnings={wording.range_warnings(@player, @guessed.page)}
+        />
       </tabs.Panel>
       <figcaption>
         <p role="status"><Verdict/></p>

@@ -109,6 +109,9 @@ view PartLine(id: HtmlName, title: Str, written_for: Instrument, cue: Cue) {
       strays={@player.strays(@page)}
       sounding={playback.position_in([cue])}
     />
-    <Remarks player={@player} reading={@reading} called={@player.part_name}/>
+    <Remarks
+      announcement={wording.announcement(@reading)}
+      warnings={wording.range_warnings_by_part_name(@player, @page)}
+    />
   </div>
 }

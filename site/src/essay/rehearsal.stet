@@ -11,7 +11,7 @@ import ./colors { color_of }
 import ./draft
 import ./piano_roll { PianoRoll }
 import ./portraits { Portrait }
-import ./remarks { Announcement, RangeWarnings }
+import ./remarks { Announcement, Remarks }
 import ./screen
 import ./wording
 
@@ -57,6 +57,15 @@ fn hand(player: Instrument, owner: Instrument) {
   playback.play(:rehearsal, @stands)
 }
 
+// No staff stands above these, so each says whose part it's about.
+fn announcement_for(owner: Instrument) -> Text? {
+  if not @handed.has(owner) { return none }
+  "{owner.family.title} part: {try wording.announcement(draft.settled_part_for(owner))}"
+}
+
+live warnings =
+  quartet.flat_map(player => wording.range_warnings(player, part_on_stand(player).page))
+
 live outcome = if @misled.is_empty() {
   "Four different pages, and one sound."
 } else {
@@ -88,11 +97,7 @@ pub view Rehearsal() {
         for player in quartet { <MusicStand player={player}/> }
       </div>
       <div class="announcements">
-        for owner in quartet {
-          if @handed.has(owner) {
-            <Announcement of={draft.settled_part_for(owner)} lead="{owner.family.title} part: "/>
-          }
-        }
+        for owner in quartet { <Announcement text={announcement_for(owner)}/> }
       </div>
       <p class="aside">
         "What the room hears, from left to right. Players who agree share a block, "
@@ -105,11 +110,7 @@ pub view Rehearsal() {
         width={if screen.is_narrow { 370 } else { 850 }}
         label="The pitch that each player sounds"
       />
-      <div aria-live="polite">
-        for player in quartet {
-          <RangeWarnings player={player} page={part_on_stand(player).page}/>
-        }
-      </div>
+      <Remarks warnings={@warnings}/>
       <figcaption>
         <p role="status">{@outcome}</p>
         <div class="row">

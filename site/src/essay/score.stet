@@ -20,6 +20,7 @@ import ./remarks { Announcement, Remarks }
 import ./screen
 import ./steady { Steady }
 import ./undo_buttons { RedoButton, UndoButton }
+import ./wording
 
 // Undoing a new key can change a staff's size a little, so it's held by its middle line.
 const middle_line = ".lines line:nth-child(3)"
@@ -159,7 +160,9 @@ view ConcertLine() {
       settled={draft.settled}
       voice={:piano}
     />
-    <Announcement of={part.transpose(draft.concert, interval.unison, :strict)}/>
+    <Announcement
+      text={wording.announcement(part.transpose(draft.concert, interval.unison, :strict))}
+    />
   </Steady>
 }
 
@@ -168,6 +171,14 @@ view PartLine(player: Instrument) {
 
   // The remarks wait for the end of a drag, since a new one would push the staves below it down.
   live settled = draft.settled_part_for(player)
+
+  // A staff that's transposed back shows neither the part's key nor its written notes.
+  live announcement = if @is_transposed_back { none } else { wording.announcement(@settled) }
+  live warnings = if @is_transposed_back {
+    wording.range_warnings_as_written(player, @settled.page)
+  } else {
+    wording.range_warnings(player, @settled.page)
+  }
 
   <Steady id="line-{player.name}" mark={middle_line} class="line {color_of(player)}">
     <Heading name={player.part_name} page={shown(@written)} voice={:wind(player)}/>
@@ -179,7 +190,7 @@ view PartLine(player: Instrument) {
       voice={:wind(player)}
       strays={player.strays(@written.page)}
     />
-    <Remarks player={player} reading={@settled} is_transposed_back={@is_transposed_back}/>
+    <Remarks announcement={@announcement} warnings={@warnings}/>
   </Steady>
 }
 

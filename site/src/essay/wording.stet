@@ -47,32 +47,37 @@ pub fn announcement(of: Part) -> Text? {
 }
 
 // A sentence for the notes that are too low, and one for those that are too high, if there are any.
-// `called` is the instrument's name in them.
-pub fn range_warnings(
-  player: Instrument,
-  called: Str,
-  page: Melody,
-  says_as_written: Bool = false,
-) -> List<Text> {
-  too = if says_as_written { "As written, too" } else { "Too" }
-  strays = player.strays(page)
-  var warnings = List<Text>()
-  for side in Side.all {
-    found = strays.filter(stray => stray.side == side)
-    if not found.is_empty() {
-      warnings.push(warning(too, player, called, side, name_strays(found)))
-    }
-  }
-
-  warnings
+pub fn range_warnings(player: Instrument, page: Melody) -> List<Text> {
+  past_limits(player, player.short_name, page).map(rest => "Too {rest}")
 }
 
-fn warning(too: Str, player: Instrument, called: Str, side: Side, notes: Str) -> Text {
-  match side {
-    :below =>
-      "{too} low for the {called}: {notes}. Its lowest written note is {player.lowest.full_name()}."
-    :above => "{too} high for the {called}: {notes}. Its highest written note is {player.highest.full_name()}."
+// For a staff that's transposed back, and so doesn't show the notes that these name.
+pub fn range_warnings_as_written(player: Instrument, page: Melody) -> List<Text> {
+  past_limits(player, player.short_name, page).map(rest => "As written, too {rest}")
+}
+
+// For the last chapter, where "the clarinet" could be any of three.
+pub fn range_warnings_by_part_name(player: Instrument, page: Melody) -> List<Text> {
+  past_limits(player, player.part_name, page).map(rest => "Too {rest}")
+}
+
+// Such as "low for the flute: B3 (note 1). Its lowest written note is C4."
+fn past_limits(player: Instrument, name: Str, page: Melody) -> List<Text> {
+  strays = player.strays(page)
+  var phrases = List<Text>()
+  for side in Side.all {
+    found = strays.filter(stray => stray.side == side)
+    if found.is_empty() { continue }
+    notes = name_strays(found)
+    phrases.push(match side {
+      :below =>
+        "low for the {name}: {notes}. Its lowest written note is {player.lowest.full_name()}."
+      :above =>
+        "high for the {name}: {notes}. Its highest written note is {player.highest.full_name()}."
+    })
   }
+
+  phrases
 }
 
 // Such as "B3 (notes 1 and 3), A3 (note 2)".
