@@ -1,14 +1,13 @@
 // An essay on why players read different notes to make the same sound.
-import widgets/shortcuts
 import ./essay/buying_guide { BuyingGuide }
-import ./essay/draft
 import ./essay/editor { Editor }
 import ./essay/guess { Guessing }
 import ./essay/one_note { OneNote }
 import ./essay/opening { Opening }
 import ./essay/rehearsal { Rehearsal }
 import ./essay/score { Score }
-import ./essay/steady
+import ./essay/steady_score { SteadyPage }
+import ./essay/undo_controls
 import ./sound/playback
 import ./sound/synthesizer { Speaker, Synthesizer }
 
@@ -18,20 +17,8 @@ with Speaker = Synthesizer {}
 claim before Synthesizer.play(_, _) { Synthesizer.silence called }
 claim never uses Synthesizer.play except [playback.play]
 
-fn press_key(event: KeyEvent) {
-  keys = shortcuts.keys_of(event) else return
-  match keys {
-    "mod+z" => draft.go_back()
-    "mod+shift+z" | "mod+y" => draft.go_forward()
-    else => return
-  }
-
-  steady.hold()
-  event.prevent_default()
-}
-
 view Page() {
-  <main on.keydown={press_key(event)} on.focusin={steady.follow_focus()}>
+  <SteadyPage on.keydown={undo_controls.press_key(event)}>
     <header class="masthead">
       <div>
         <p class="kicker">"A note from the returns desk"</p>
@@ -55,5 +42,5 @@ view Page() {
     <Rehearsal/>
     <Score/>
     <BuyingGuide/>
-  </main>
+  </SteadyPage>
 }

@@ -15,7 +15,7 @@ fn Draft.new(song: Song) -> Draft {
   Draft { song, tune: song.tune(), picked: song.tune().signature }
 }
 
-// The pointer that holds the selected note, and where it went down. The lengths are in pixels.
+// The pointer that drags the selected note, and where it went down. The lengths are in pixels.
 pub data Grip { pointer: Int, y: F64, step_height: F64 }
 
 // A drag is one step to undo, however far it wanders. So it keeps the draft from before it.
@@ -123,7 +123,7 @@ pub fn begin_drag(position: Size, grip: Grip) {
   @drag = Drag { grip, position, before: @draft }
 }
 
-pub fn is_held_by(pointer: Int) -> Bool { @drag?.grip.pointer == pointer }
+pub fn is_dragged_by(pointer: Int) -> Bool { @drag?.grip.pointer == pointer }
 
 // This counts from where the drag began, so a note that comes back gets its accidental back.
 pub fn drag_to(y: F64) {

@@ -9,7 +9,7 @@ import ./chapter { Chapter }
 import ./draft
 import ./note_handles { NoteHandles }
 import ./screen
-import ./undo_buttons { RedoButton, UndoButton }
+import ./undo_controls { RedoButton, UndoButton }
 
 const inflections: List<Inflection> = [-1, 0, 1]
 

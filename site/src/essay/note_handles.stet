@@ -52,14 +52,14 @@ pub view NoteHandles(
   }
 
   fn follow(event: PointerEvent) {
-    if not draft.is_held_by(event.id) { return }
+    if not draft.is_dragged_by(event.id) { return }
     before = draft.current
     draft.drag_to(event.client_y)
     if draft.current != before { draft.sound_selected(voice) }
   }
 
   fn let_go(position: Size, event: PointerEvent) {
-    if draft.is_held_by(event.id) { draft.end_drag() }
+    if draft.is_dragged_by(event.id) { draft.end_drag() }
     if @landing is some(landing) and landing.is_tapped_by(event) {
       // Another finger may be dragging the note that was selected.
       draft.end_drag()
@@ -116,7 +116,7 @@ pub view NoteHandles(
       on.pointerdown={pick_up(position, event)}
       on.pointermove={follow(event)}
       on.pointerup={let_go(position, event)}
-      on.pointercancel={if draft.is_held_by(event.id) { draft.cancel_drag() }}
+      on.pointercancel={if draft.is_dragged_by(event.id) { draft.cancel_drag() }}
       on.keydown={press_key(position, event)}
     ></div>
   }

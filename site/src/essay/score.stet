@@ -1,5 +1,4 @@
 // The fifth chapter: the whole score, in any key.
-import browser
 import icons { Icon }
 import ../engraving/layout
 import ../engraving/staff { Staff }
@@ -18,12 +17,9 @@ import ./note_handles { NoteHandles }
 import ./portraits { Portrait }
 import ./remarks { Announcement, Remarks }
 import ./screen
-import ./steady { Steady }
-import ./undo_buttons { RedoButton, UndoButton }
+import ./steady_score { SteadyControls, SteadyLine, SteadyScore, SteadySwitch }
+import ./undo_controls { RedoButton, UndoButton }
 import ./wording
-
-// Undoing a new key can change a staff's size a little, so it's held by its middle line.
-const middle_line = ".lines line:nth-child(3)"
 
 var is_transposed_back = false
 
@@ -55,13 +51,13 @@ pub view Score() {
       " may be all that it takes. Each moves every note to the next key of the piano, and finds the "
       "new signature for you."
     </p>
-    <figure id="score" class="sheet">
+    <SteadyScore class="sheet">
       <Controls/>
       <div class="staves">
         <ConcertLine/>
         for player in quartet { <PartLine player={player}/> }
       </div>
-    </figure>
+    </SteadyScore>
     <p>
       "Now and then you’ll meet an E♯, where a plain F would sound the same. It isn’t pedantry. Every note in "
       "a part moves by the same number of letters, as well as the same number of semitones, so a scale still "
@@ -72,7 +68,7 @@ pub view Score() {
 }
 
 view Controls() {
-  <Steady id="score-controls" mark=".spiral" class="controls">
+  <SteadyControls class="controls">
     <KeySpiral/>
     <p class="aside">"Each colored ring marks the key that one player reads."</p>
     <div class="pair">
@@ -99,33 +95,20 @@ view Controls() {
         "Transposed back"
       </button>
     </div>
-    <RespellingSwitch/>
+    <SteadySwitch
+      id="respelling"
+      checked={draft.spelling == :simpler}
+      on.change={draft.set_spelling(if checked { :simpler } else { :strict })}
+    >
+      "Respell a part if it has a simpler key"
+    </SteadySwitch>
     <PlayButton
       cue={:score}
       stands={quartet.map(player => draft.stand_for(:wind(player)))}
       label="Hear all four parts"
       class="primary"
     />
-  </Steady>
-}
-
-// A click on the words would focus the switch anyway, but would also scroll it into view.
-view RespellingSwitch() {
-  <div
-    role="presentation"
-    on.click={document.element("input#respelling").focus(prevent_scroll: true)}
-  >
-    <label>
-      <input
-        id="respelling"
-        type="checkbox"
-        role="switch"
-        checked={draft.spelling == :simpler}
-        on.change={draft.set_spelling(if checked { :simpler } else { :strict })}
-      />
-      "Respell a part if it has a simpler key"
-    </label>
-  </div>
+  </SteadyControls>
 }
 
 view SemitoneButton(by: Direction, children: view()) {
@@ -151,7 +134,7 @@ view OctaveButton(by: Int, children: view()) {
 }
 
 view ConcertLine() {
-  <Steady id="line-concert" mark={middle_line} class="line">
+  <SteadyLine id="line-concert" class="line">
     <Heading name="Concert pitch" page={draft.concert} voice={:piano}/>
     <Music
       id="concert"
@@ -163,7 +146,7 @@ view ConcertLine() {
     <Announcement
       text={wording.announcement(part.transpose(draft.concert, interval.unison, :strict))}
     />
-  </Steady>
+  </SteadyLine>
 }
 
 view PartLine(player: Instrument) {
@@ -180,7 +163,7 @@ view PartLine(player: Instrument) {
     wording.range_warnings(player, @settled.page)
   }
 
-  <Steady id="line-{player.name}" mark={middle_line} class="line {color_of(player)}">
+  <SteadyLine id="line-{player.name}" class="line {color_of(player)}">
     <Heading name={player.part_name} page={shown(@written)} voice={:wind(player)}/>
     <Music
       id="part-{player.name}"
@@ -191,7 +174,7 @@ view PartLine(player: Instrument) {
       strays={player.strays(@written.page)}
     />
     <Remarks announcement={@announcement} warnings={@warnings}/>
-  </Steady>
+  </SteadyLine>
 }
 
 view Heading(name: Str, page: Melody, voice: Voice) {
@@ -220,7 +203,7 @@ view Music(
 ) {
   live frame = layout.frame_for([settled], screen.staff_width(@signature_room), @signature_room)
 
-  <div class="handled" on.pointermove={if draft.is_held_by(event.id) { steady.hold() }}>
+  <div class="handled">
     <Staff
       melody={page}
       frame={@frame}
