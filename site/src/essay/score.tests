@@ -4,6 +4,7 @@ import ../helpers/page {
   keys_in, names_in, pitch_of, respelling_switch, tune_note, undo_in, warnings_in,
 }
 import ../helpers/signs_from_markup { read_staff }
+import ../music/instrument { Instrument, quartet }
 import ../sound/listening { QuietSpeaker, last_heard }
 import ../sound/synthesizer { Speaker }
 

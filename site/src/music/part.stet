@@ -45,6 +45,15 @@ pub fn written_for(player: Instrument, concert: Melody, spelling: Spelling) -> P
   transpose(concert, player.transposition(), spelling)
 }
 
+// The score's top staff, as a part that isn't moved, so that a simpler key is found for it as for any
+// other. It's never respelled, since the reader chose its key.
+pub fn at_concert_pitch(concert: Melody) -> Part {
+  claim result.page == concert
+  claim (result.equivalents is not none) == (concert.key.fifths.abs() > 6)
+
+  transpose(concert, interval.unison, :strict)
+}
+
 // What the claims on `transpose` come to for each player. A part is written at its instrument's
 // interval, unless it's respelled, and it's announced just when that leads to a hard key.
 pub proof fn written_by_interval(player: Instrument, concert: Melody, spelling: Spelling) {
