@@ -83,6 +83,9 @@ h1 { margin: 0.6rem 0 1.4rem; font-size: clamp(2.75rem, 6vw, 4.75rem); font-weig
   margin-bottom: 1rem;
 }
 
+/* A staff that has a line above its heading. */
+.ruled { margin-top: 0.6rem; padding-top: 0.6rem; border-top: 1px solid var(--edge); }
+
 /* A staff, with handles laid over it. */
 .handled { position: relative; }
 

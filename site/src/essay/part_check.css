@@ -13,11 +13,7 @@ dl { display: grid; grid-template-columns: auto 1fr; gap: 0.3rem 1rem; margin: 0
 dt { color: var(--faint-ink); font: inherit; }
 dd { margin: 0; }
 
-.line { margin-top: 0.9rem; padding-top: 0.6rem; border-top: 1px solid var(--edge); }
-.heading { display: flex; gap: 0.6rem; align-items: center; justify-content: space-between; }
-.heading p { display: flex; flex-wrap: wrap; gap: 0 0.6rem; align-items: baseline; }
-.heading b { color: var(--voice); }
-.key-name { color: var(--faint-ink); font-size: 0.9rem; }
+.ruled { margin-top: 0.9rem; }
 
 /* Another part can be octaves away, and notes that glided there would start outside the new frame. */
 #part-check :global(.glide) { transition: none; }

@@ -7,9 +7,9 @@ import ../sound/playback { Cue, PlayButton }
 import ../sound/tones { Stand }
 import ./colors { color_of }
 import ./draft
+import ./headed_staff { Heading }
 import ./portraits { Portrait }
 import ./remarks { Remarks }
-import ./screen
 import ./wording
 
 // These aren't in the draft, so that undoing leaves them alone.
@@ -19,7 +19,6 @@ var owner = Instrument.a_clarinet
 live answer = verdict.on_part(@player, @owner, draft.settled)
 live suited = verdict.players_suited(@owner, draft.settled)
 
-// The two staves leave the same room for a signature, so that their notes are one above another.
 live signature_room =
   layout.signature_room([@owner, @player].map(it => draft.settled_part_for(it).page))
 
@@ -50,14 +49,14 @@ pub view PartCheck() {
       </dd>
     </dl>
     <p class="aside">"In a band set, another instrument’s part may carry a different line."</p>
-    <PartLine
+    <PartToTry
       id="part-in-hand"
       title="The part in your hand"
       written_for={@owner}
       cue={:part_in_hand}
     />
     if @answer is :wrong_key(_) | :wrong_octave(_) {
-      <PartLine
+      <PartToTry
         id="part-needed"
         title="The part you need"
         written_for={@player}
@@ -80,17 +79,13 @@ view Choice(label: Str, chosen: Instrument, on.choose: Instrument) {
 }
 
 // Whoever the part was written for, it's played on her instrument and held to her limits.
-view PartLine(id: HtmlName, title: Str, written_for: Instrument, cue: Cue) {
+view PartToTry(id: HtmlName, title: Str, written_for: Instrument, cue: Cue) {
   live reading = draft.settled_part_for(written_for)
   live page = @reading.page
-  live frame = layout.frame_for([@page], screen.staff_width(@signature_room), @signature_room)
+  live frame = headed_staff.frame_for(@page, @signature_room)
 
-  <div id={id} class="line {color_of(written_for)}">
-    <div class="heading">
-      <p>
-        <b>{title}</b>
-        <span class="key-name">"{@page.key.name()}, {@page.key.signature_name()}"</span>
-      </p>
+  <div id={id} class="ruled {color_of(written_for)}">
+    <Heading title={title} in_key={@page.key}>
       <PlayButton
         cue={cue}
         stands={[
@@ -101,7 +96,7 @@ view PartLine(id: HtmlName, title: Str, written_for: Instrument, cue: Cue) {
         aria-label="Hear {title.lower_ascii()}"
         class="small"
       />
-    </div>
+    </Heading>
     <Staff
       melody={@page}
       frame={@frame}

@@ -8,11 +8,10 @@ import ../sound/playback { PlayButton }
 import ../sound/tones { Voice }
 import ./colors { color_of }
 import ./draft
+import ./headed_staff { Heading }
 import ./note_handles { NoteHandles }
-import ./portraits { Portrait }
 import ./remarks { Announcement, Remarks }
 import ./score_controls
-import ./screen
 import ./steady_score { SteadyLine }
 import ./wording
 
@@ -31,8 +30,10 @@ pub view ScoreStaves() {
 }
 
 view ConcertLine() {
-  <SteadyLine id="line-concert" class="line">
-    <Heading name="Concert pitch" page={draft.concert} voice={:piano}/>
+  <SteadyLine id="line-concert">
+    <Heading title="Concert pitch" in_key={draft.concert.key}>
+      <SoloButton name="Concert pitch" voice={:piano}/>
+    </Heading>
     <Music
       id="concert"
       label="Concert pitch"
@@ -40,9 +41,7 @@ view ConcertLine() {
       settled={draft.settled}
       voice={:piano}
     />
-    <Announcement
-      text={wording.announcement(part.at_concert_pitch(draft.concert))}
-    />
+    <Announcement text={wording.announcement(part.at_concert_pitch(draft.concert))}/>
   </SteadyLine>
 }
 
@@ -53,15 +52,22 @@ view PartLine(player: Instrument) {
   live settled = draft.settled_part_for(player)
 
   // A staff that's transposed back shows neither the part's key nor its written notes.
-  live announcement = if score_controls.is_transposed_back { none } else { wording.announcement(@settled) }
+  live announcement = if score_controls.is_transposed_back {
+    none
+  } else {
+    wording.announcement(@settled)
+  }
+
   live warnings = if score_controls.is_transposed_back {
     wording.range_warnings_as_written(player, @settled.page)
   } else {
     wording.range_warnings(player, @settled.page)
   }
 
-  <SteadyLine id="line-{player.name}" class="line {color_of(player)}">
-    <Heading name={player.part_name} page={shown(@written)} voice={:wind(player)}/>
+  <SteadyLine id="line-{player.name}" class="ruled {color_of(player)}">
+    <Heading title={player.part_name} in_key={shown(@written).key} portrait={player}>
+      <SoloButton name={player.part_name} voice={:wind(player)}/>
+    </Heading>
     <Music
       id="part-{player.name}"
       label={player.part_name}
@@ -74,19 +80,14 @@ view PartLine(player: Instrument) {
   </SteadyLine>
 }
 
-view Heading(name: Str, page: Melody, voice: Voice) {
-  <div class="heading">
-    if voice is :wind(player) { <Portrait of={player}/> }
-    <b>{name}</b>
-    <span class="key-name">"{page.key.name()}, {page.key.signature_name()}"</span>
-    <PlayButton
-      cue={:solo(voice)}
-      stands={[draft.stand_for(voice)]}
-      label="Hear"
-      aria-label="Hear {name}"
-      class="ghost small"
-    />
-  </div>
+view SoloButton(name: Str, voice: Voice) {
+  <PlayButton
+    cue={:solo(voice)}
+    stands={[draft.stand_for(voice)]}
+    label="Hear"
+    aria-label="Hear {name}"
+    class="ghost small"
+  />
 }
 
 // `page` is what's drawn, and `settled` is what it was before any drag.
@@ -98,7 +99,7 @@ view Music(
   voice: Voice,
   strays: List<Stray> = [],
 ) {
-  live frame = layout.frame_for([settled], screen.staff_width(@signature_room), @signature_room)
+  live frame = headed_staff.frame_for(settled, @signature_room)
 
   <div class="handled">
     <Staff

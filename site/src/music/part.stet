@@ -45,8 +45,8 @@ pub fn written_for(player: Instrument, concert: Melody, spelling: Spelling) -> P
   transpose(concert, player.transposition(), spelling)
 }
 
-// The score's top staff, as a part that isn't moved, so that a simpler key is found for it as for any
-// other. It's never respelled, since the reader chose its key.
+// The score's top staff, as a part that isn't moved, so that a simpler key is found for it as for
+// any other. It's never respelled, since the reader chose its key.
 pub fn at_concert_pitch(concert: Melody) -> Part {
   claim result.page == concert
   claim (result.equivalents is not none) == (concert.key.fifths.abs() > 6)
