@@ -146,6 +146,15 @@ test "while one finger drags a note, another's swipe does nothing, and its tap e
   expect (pitch_of(tab, tune_note(1)), pitch_of(tab, tune_note(8))) == ("F4", "G♯4")
 }
 
+test "of two fingers on a staff's other notes, only the later one taps, whichever is lifted first" {
+  tab = open_on_a_touch_screen()
+  tab.finger_down(score_note("horn", 4), 9.0, 15.0)
+  tab.finger_down(score_note("horn", 8), 9.0, 15.0, finger: 2)
+  for finger in each([1, 2], [2, 1]) { tab.finger_up(finger: finger) }
+  expect selected(tab) == "Your tune, note 8"
+  expect Speaker.play.calls.size == 1 and last_heard(:wind(:horn)) == [68]
+}
+
 test "a mouse in the score, and a finger in the second chapter, drag any note at once" {
   tab = open_on_a_touch_screen()
   tab.point_at(score_note("horn", 8), 9.0, 15.0)

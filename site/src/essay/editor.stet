@@ -100,6 +100,7 @@ view Line(first: Size, end: Size) {
       first={first}
       frame={@frame}
       voice={:piano}
+      finger_drags={:any_note}
     />
   </div>
 }

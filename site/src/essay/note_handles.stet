@@ -1,29 +1,27 @@
-// The grips that lie over a staff's notes, so that they can be dragged, or moved with the keys.
+// Places the grips that lie over a staff's notes. What's done with them is in note_pointers.stet
+// and note_keys.stet.
 import ../engraving/layout { Frame }
 import ../music/melody { Melody }
 import ../music/tune
 import ../sound/tones { Voice }
 import ./draft
+import ./note_keys
+import ./note_pointers { FingerDrags, Notes }
 
 // A handle's size, in the staff's units. It's only as big as a note, so that a finger anywhere else
 // can scroll the page.
 const handle_width = 28
 const handle_height = 44
 
-// A finger that's lifted within this many pixels of where it landed has tapped.
-const tap_slip = 15.0
-
-data Landing { pointer: Int, x: F64, y: F64 }
-
-fn Landing.is_tapped_by(self, lift: PointerEvent) -> Bool {
-  lift.id == @pointer and max((lift.client_x - @x).abs(), (lift.client_y - @y).abs()) <= tap_slip
-}
-
 fn percent(units: Int, whole: Int) -> F64 { 100.0 * F64(units) / F64(whole) }
 
+// The pixels from a line to the next space, going by the size of the handle that had this event.
+fn step_height_at(event: PointerEvent) -> F64 {
+  event.height * F64(layout.step_height) / F64(handle_height)
+}
+
 // `page` may be just one line of the tune, and then `first` is the position of its first note.
-// A note that's touched is played by `voice`. Nobody can tell a swipe from a drag, so if it
-// `needs_a_tap`, a finger drags only the selected note, and the others let it scroll the page.
+// A note that's touched is played by `voice`.
 pub view NoteHandles(
   id: HtmlName,
   label: Str,
@@ -31,63 +29,9 @@ pub view NoteHandles(
   first: Size,
   frame: Frame,
   voice: Voice,
-  needs_a_tap: Bool = false,
+  finger_drags: FingerDrags,
 ) {
-  // A finger that came down on a note which it can't drag.
-  var landing: Landing? = none
-
-  fn lets_a_finger_scroll(position: Size) -> Bool { needs_a_tap and draft.selected != position }
-
-  fn pick_up(position: Size, event: PointerEvent) {
-    if event.button != 0 { return }
-    if event.touch and lets_a_finger_scroll(position) {
-      @landing = Landing { pointer: event.id, x: event.client_x, y: event.client_y }
-      return
-    }
-
-    @landing = none
-    step_height = event.height * F64(layout.step_height) / F64(handle_height)
-    draft.begin_drag(position, draft.Grip { pointer: event.id, y: event.client_y, step_height })
-    draft.sound_selected(voice)
-  }
-
-  fn follow(event: PointerEvent) {
-    if not draft.is_dragged_by(event.id) { return }
-    before = draft.current
-    draft.drag_to(event.client_y)
-    if draft.current != before { draft.sound_selected(voice) }
-  }
-
-  fn let_go(position: Size, event: PointerEvent) {
-    if draft.is_dragged_by(event.id) { draft.end_drag() }
-    if @landing is some(landing) and landing.is_tapped_by(event) {
-      // Another finger may be dragging the note that was selected.
-      draft.end_drag()
-      draft.select(position)
-      draft.sound_selected(voice)
-    }
-  }
-
-  fn go_to(position: Int) {
-    draft.select(position.clamp(0, draft.current.notes.size - 1))
-    Window.focus("{id}-{draft.selected}")
-  }
-
-  fn press_key(position: Size, event: KeyEvent) {
-    draft.select(position)
-    match event.key {
-      "ArrowUp" => draft.move_selected(1)
-      "ArrowDown" => draft.move_selected(-1)
-      "ArrowLeft" => go_to(position - 1)
-      "ArrowRight" => go_to(position + 1)
-      "Escape" => draft.cancel_drag()
-      "Enter" | " " => {}
-      else => return
-    }
-
-    event.prevent_default()
-    draft.sound_selected(voice)
-  }
+  live notes = Notes { id: "{id}", voice, finger_drags }
 
   for i, x in layout.columns(page, frame).notes key i {
     position = first + i
@@ -99,7 +43,7 @@ pub view NoteHandles(
       id="{id}-{position}"
       class="handle"
       class.selected={draft.selected == position}
-      class.scrolls={lets_a_finger_scroll(position)}
+      class.scrolls={finger_drags.scrolls_from(position)}
       style.left="{percent(x, frame.width)}%"
       style.top="{percent(-frame.top, frame.height())}%"
       style.margin-top="{percent(layout.y_of(pitch.step), frame.width)}%"
@@ -113,11 +57,11 @@ pub view NoteHandles(
       aria-valuemax={tune.highest_degree}
       aria-valuenow={draft.current.notes.get(position)?.degree}
       aria-valuetext={pitch.full_name()}
-      on.pointerdown={pick_up(position, event)}
-      on.pointermove={follow(event)}
-      on.pointerup={let_go(position, event)}
-      on.pointercancel={if draft.is_dragged_by(event.id) { draft.cancel_drag() }}
-      on.keydown={press_key(position, event)}
+      on.pointerdown={note_pointers.press(@notes, position, step_height_at(event), event)}
+      on.pointermove={note_pointers.move(@notes, event)}
+      on.pointerup={note_pointers.lift(@notes, position, event)}
+      on.pointercancel={note_pointers.cancel(@notes, event)}
+      on.keydown={note_keys.press(id, position, voice, event)}
     ></div>
   }
 }

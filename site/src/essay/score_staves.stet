@@ -116,7 +116,7 @@ view Music(
       first={0}
       frame={@frame}
       voice={voice}
-      needs_a_tap={true}
+      finger_drags={:selected_note}
     />
   </div>
 }
