@@ -68,7 +68,7 @@ Outside the last chapter, the saxophone is an alto in E♭, the clarinet is in B
 - One note is always selected, which at first is note 1. The arrow keys select and move notes, Space or Enter sounds one, and Escape cancels a drag. The guess, the stands, the score's warnings and the last chapter wait for a dragged note to be let go.
 - A mouse's main button picks up any note at once, and so does a finger in the second chapter. A pen does too, but on a screen that scrolls for a pen, it can drag only the selected note in the score.
 - In the score, a finger drags only the selected note, on any of the five staves. So a swipe from that note, or a tap on it that slips, moves it. A swipe from any other note scrolls the page, and doesn't select, sound, stop or change anything.
-- A tap on one of those other notes selects it and sounds it, and ends another finger's drag. A touch is a tap if it's lifted within 15 pixels of where it landed, before the page has begun to scroll.
+- A tap selects a note and sounds it, and ends another finger's drag. On a note that a finger can't drag, a touch is a tap if it's lifted within 15 pixels of where it landed, before the page has begun to scroll.
 
 ### Whether a part will do
 
